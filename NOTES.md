@@ -1,0 +1,17 @@
+# Notes
+
+## Open questions
+- **Which data does the wear rule cover?** SPEC.md says that every swap sends data onto a block that is at least as worn as the one it leaves. A swap exchanges two blocks' data, so that could only hold in both directions if the two were equally worn, which would level nothing. It's read as a rule about the cold data. The newer data that it displaces goes the other way.
+- **Should equally worn blocks be swapped?** SPEC.md allows it, but it costs two erases and levels nothing. By default they aren't. The caller can set `min_wear_gap`, which SPEC.md doesn't ask for, to 0 to allow it, or higher to swap less often.
+- **What does a past swap that's dated after `now` mean?** The caller's clock may have been reset. The safer reading is taken: its blocks are cooling down until a full cooldown after that date, even if the cooldown is 0.
+
+## Rules that must always hold
+1. No block is in more than one swap of a plan.
+2. A block that was swapped within its cooldown is never moved, not even back to where it was.
+3. Cold data is never sent onto a block that is less worn than the one it leaves.
+4. A plan never holds more swaps than the budget.
+5. Every block that's left alone has a reason, and the reason is true.
+6. The coldest data that can move goes first, onto the most worn block that can take it, and no budget is left unused while a useful swap remains.
+
+## Other rules
+- Of two blocks with equally old data, the less worn one is moved first. Of two equally worn targets, the one with newer data is used first. Any tie that's left goes to the lower block number.

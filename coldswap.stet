@@ -1,0 +1,3 @@
+// Plans static wear-leveling swaps, which move cold data onto a flash device's most worn blocks.
+
+pub module
