@@ -2,43 +2,45 @@
 const erase_counts: List<u32> = [10, 900, 20, 800, 400]
 const ages: List<Ticks> = [400, 2, 500, 1, 50]
 
-fn plan_with(policy: Policy) -> Plan { plan(erase_counts, block => ages[block], policy) }
+fn plan_with(policy: Policy) -> Plan { plan(erase_counts, block => ages[block], [], 0, policy) }
 
 test "a plan has the useful swaps, and a reason for each other block" {
-  expect plan_with(Policy { budget: each(2, 3, Int.max_value()) }) == Plan {
+  expect plan_with(Policy { cooldown: 0, budget: each(2, 3, Int.max_value()) }) == Plan {
     swaps: [Swap { from: 2, to: 1 }, Swap { from: 0, to: 3 }],
     skip_reasons: [none, none, none, none, :no_partner],
   }
 }
 
 test "a tight budget goes to the coldest data" {
-  expect plan_with(Policy { budget: 1 }) == Plan {
+  expect plan_with(Policy { cooldown: 0, budget: 1 }) == Plan {
     swaps: [Swap { from: 2, to: 1 }],
     skip_reasons: [:over_budget, none, none, :over_budget, :no_partner],
   }
 }
 
 test "a budget of 0 moves nothing" {
-  expect plan_with(Policy { budget: 0 }) == Plan {
+  expect plan_with(Policy { cooldown: 0, budget: 0 }) == Plan {
     swaps: [],
     skip_reasons: [:over_budget, :over_budget, :over_budget, :over_budget, :no_partner],
   }
 }
 
 test "a wear gap rules out the swaps that gain less" {
-  expect plan_with(Policy { budget: 9, min_wear_gap: 800 }) == Plan {
+  expect plan_with(Policy { cooldown: 0, budget: 9, min_wear_gap: 800 }) == Plan {
     swaps: [Swap { from: 2, to: 1 }],
     skip_reasons: [:no_partner, none, none, :no_partner, :no_partner],
   }
 }
 
 test "by default, equally worn blocks aren't swapped" {
-  expect plan([7, 7], block => ages[block], Policy { budget: 9 }).swaps == []
+  expect plan([7, 7], block => ages[block], [], 0, Policy { cooldown: 0, budget: 9 }).swaps == []
 }
 
 test "a block with no age is left alone" {
-  planned =
-    plan(erase_counts, block => if block == 1 { none } else { ages[block] }, Policy { budget: 9 })
+  planned = plan(erase_counts, block => if block == 1 { none } else { ages[block] }, [], 0, Policy {
+    cooldown: 0,
+    budget: 9,
+  })
 
   expect planned == Plan {
     swaps: [Swap { from: 2, to: 3 }, Swap { from: 0, to: 4 }],
@@ -47,7 +49,8 @@ test "a block with no age is left alone" {
 }
 
 test "a device with no blocks has an empty plan" {
-  expect plan([], _ => 0, Policy { budget: 9 }) == Plan { swaps: [], skip_reasons: [] }
+  expect plan([], _ => 0, [], 0, Policy { cooldown: 0, budget: 9 })
+    == Plan { swaps: [], skip_reasons: [] }
 }
 
 data Unreadable { block: Int }
@@ -58,5 +61,71 @@ fn age_or_failure(block: Int) -> Ticks? {
 }
 
 test "a lookup's failure reaches the caller" {
-  expect plan(erase_counts, age_or_failure, Policy { budget: 9 }) fails Unreadable { block: 3 }
+  expect plan(erase_counts, age_or_failure, [], 0, Policy {
+    cooldown: 0,
+    budget: 9,
+  }) fails Unreadable { block: 3 }
+}
+
+fn past(from: Int, to: Int, at: Ticks) -> PastSwap { PastSwap { swap: Swap { from, to }, at } }
+
+fn plan_after(history: [PastSwap], now: Ticks, cooldown: Ticks = 100) -> Plan {
+  plan(erase_counts, block => ages[block], history, now, Policy { cooldown, budget: 9 })
+}
+
+test "both blocks of a recent swap rest, and the others are planned without them" {
+  expect plan_after([past(2, 1, 1000)], each(1000, 1099)) == Plan {
+    swaps: [Swap { from: 0, to: 3 }],
+    skip_reasons: [none, :cooling_down(1000), :cooling_down(1000), none, :no_partner],
+  }
+}
+
+test "a block may move again as soon as the whole cooldown has passed" {
+  expect plan_after([past(2, 1, 1000)], 1100) == plan_after([], 1100)
+  expect plan_after([past(2, 1, 1000)], 1000, cooldown: 0) == plan_after([], 1000)
+}
+
+test "data isn't sent back to where it was until the cooldown is over" {
+  // The cold data went from block 1 to block 2, and block 1 has since become the more worn.
+  history = [past(1, 2, 1000)]
+  expect not plan_after(history, 1099).swaps.has(Swap { from: 2, to: 1 })
+  expect plan_after(history, 1100).swaps.has(Swap { from: 2, to: 1 })
+}
+
+test "a block's latest swap counts, wherever it is in the history" {
+  history = [past(2, 1, 950), past(3, 2, 990), past(2, 4, 10)]
+  expect plan_after(each(history[..].list(), history.reversed()), 1000) == Plan {
+    swaps: [Swap { from: 0, to: 4 }],
+    skip_reasons: [none, :cooling_down(950), :cooling_down(990), :cooling_down(990), none],
+  }
+}
+
+test "a swap that's dated in the future is still cooling down" {
+  latest = Int.max_value()
+  planned = plan_after([past(2, 1, latest)], 0, cooldown: each(0, latest))
+  expect planned.skip_reasons[2] == :cooling_down(latest)
+}
+
+test "a history that names an unknown block is refused, however old the swap is" {
+  unknown = each(-1, 5)
+  expect plan_after([past(unknown, 1, 1000)], 1000) fails UnknownBlock { block: unknown }
+  expect plan_after([past(1, unknown, 0)], 1000) fails UnknownBlock { block: unknown }
+}
+
+expect "{UnknownBlock { block: 5 }}" == "the swap history names block 5, which has no erase count"
+
+port Metadata {
+  age(block: Int) readonly -> Ticks
+}
+
+type FakeMetadata {}
+
+FakeMetadata is Metadata {
+  fn age(self, block: Int) -> Ticks { ages[block] }
+}
+
+test "the lookup is asked once about each block that could move" with Metadata = FakeMetadata {} {
+  policy = Policy { cooldown: 100, budget: 9 }
+  _ = plan(erase_counts, block => Metadata.age(block), [past(2, 1, 1000)], 1000, policy)
+  expect Metadata.age.calls.map(call => call.args.block) == [0, 3, 4]
 }
