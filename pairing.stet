@@ -13,22 +13,74 @@ type Candidate { block: Size, erase_count: u32, age: Ticks }
 // can still move to the most worn block that can take it. A block with no age takes no part.
 pub fn pair_up(erase_counts: [u32], ages: [Ticks?], min_wear_gap: u32) -> List<Swap> {
   require ages.size == erase_counts.size
+  claim every swap in result {
+    is_useful(erase_counts, ages, min_wear_gap, swap.from, swap.to)
+  }
+
+  claim share_no_block(result)
+  claim leaves_nothing_useful(erase_counts, ages, min_wear_gap, result)
+  claim is_most_urgent_first(erase_counts, ages, min_wear_gap, result)
 
   candidates = list_candidates(erase_counts, ages)
   sources = coldest_first(candidates)
   targets = most_worn_first(candidates)
+  prove describes(sources, erase_counts, ages)
+  prove describes(targets, erase_counts, ages)
 
   var swaps = List<Swap>(), is_paired = List.filled(ages.size, false), next_target = 0
-  for source in sources {
+  for at, source in sources {
+    invariant is_paired.size == ages.size and 0 <= next_target <= targets.size
+    invariant every swap in swaps {
+      is_useful(erase_counts, ages, min_wear_gap, swap.from, swap.to)
+    }
+
+    invariant share_no_block(swaps)
+    invariant every block in 0..ages.size {
+      is_paired[block] == any swap in swaps { swap.to == block }
+    }
+
+    invariant every swap in swaps {
+      every k in at..sources.size {
+        sources[k].block != swap.from and age_at(ages, swap.from) >= sources[k].age
+      }
+    }
+
+    invariant every k in next_target..targets.size { not is_paired[targets[k].block] }
+    invariant every k in 0..next_target {
+      is_paired[targets[k].block]
+        or every later in at..sources.size { targets[k].age >= sources[later].age }
+    }
+
+    invariant every k in 0..at {
+      every to in 0..ages.size {
+        if is_useful(erase_counts, ages, min_wear_gap, sources[k].block, to) {
+          moves(swaps, sources[k].block) or moves(swaps, to)
+        }
+      }
+    }
+
+    invariant is_most_urgent_first(erase_counts, ages, min_wear_gap, swaps)
+
     if is_paired[source.block] { continue }
 
     // Later sources are no colder, so a target whose data is too old for this one is too old for
     // all of them. That also passes over each block that has been a source.
-    while next_target < targets.size and targets[next_target].age >= source.age { next_target += 1 }
+    while next_target < targets.size and targets[next_target].age >= source.age {
+      invariant every k in next_target..targets.size { not is_paired[targets[k].block] }
+      invariant every k in 0..next_target {
+        is_paired[targets[k].block] or targets[k].age >= source.age
+      }
+
+      next_target += 1
+    }
+
     target = targets.get(next_target) else break
     if Int(target.erase_count) - source.erase_count < min_wear_gap { continue }
 
-    swaps.push(Swap { from: source.block, to: target.block })
+    swap = Swap { from: source.block, to: target.block }
+    prove is_most_urgent(erase_counts, ages, min_wear_gap, swaps, swap)
+    proof most_urgent_goes_next(erase_counts, ages, min_wear_gap, swaps, swap)
+    swaps.push(swap)
     is_paired[target.block] = true
     next_target += 1
   }
@@ -38,6 +90,7 @@ pub fn pair_up(erase_counts: [u32], ages: [Ticks?], min_wear_gap: u32) -> List<S
 
 fn list_candidates(erase_counts: [u32], ages: [Ticks?]) -> List<Candidate> {
   require ages.size == erase_counts.size
+  claim describes(result, erase_counts, ages)
 
   var candidates = List<Candidate>()
   for block, known_age in ages {
@@ -50,13 +103,122 @@ fn list_candidates(erase_counts: [u32], ages: [Ticks?]) -> List<Candidate> {
 
 // Sorts are stable, so in each of these the first sort breaks the second one's ties.
 fn coldest_first(take candidates: List<Candidate>) -> List<Candidate> {
+  claim is_permutation(result, old candidates)
+  claim result.sorted((a, b) => a.age > b.age)
+
   candidates.sort_by_int(candidate => candidate.erase_count)
   candidates.sort_by_int(candidate => -candidate.age)
   candidates
 }
 
 fn most_worn_first(take candidates: List<Candidate>) -> List<Candidate> {
+  claim is_permutation(result, old candidates)
+  claim result.sorted((a, b) => a.erase_count > b.erase_count)
+
   candidates.sort_by_int(candidate => candidate.age)
   candidates.sort_by_int(candidate => -Int(candidate.erase_count))
   candidates
+}
+
+// The claims are written in terms of these definitions, which are never compiled.
+
+// Whether the block is at either end of one of the swaps.
+pub spec fn moves(swaps: [Swap], block: Int) -> Bool {
+  any swap in swaps { swap.from == block or swap.to == block }
+}
+
+pub spec fn share_no_block(swaps: [Swap]) -> Bool {
+  every i, swap in swaps {
+    swap.from != swap.to and every j in 0..i {
+      swaps[j].from != swap.from
+        and swaps[j].from != swap.to
+        and swaps[j].to != swap.from
+        and swaps[j].to != swap.to
+    }
+  }
+}
+
+// A swap is useful if it sends older data onto a block that's more worn by at least the gap.
+pub spec fn is_useful(erase_counts: [u32], ages: [Ticks?], gap: u32, from: Int, to: Int) -> Bool {
+  0 <= from < erase_counts.size
+    and 0 <= to < erase_counts.size
+    and 0 <= age_at(ages, to) < age_at(ages, from)
+    and erase_counts[to] >= erase_counts[from] + gap
+}
+
+pub spec fn leaves_nothing_useful(
+  erase_counts: [u32],
+  ages: [Ticks?],
+  gap: u32,
+  swaps: [Swap],
+) -> Bool {
+  every from in 0..erase_counts.size {
+    every to in 0..erase_counts.size {
+      if is_useful(erase_counts, ages, gap, from, to) { moves(swaps, from) or moves(swaps, to) }
+    }
+  }
+}
+
+// Of the useful swaps that the ones before it leave possible, none moves colder data than each swap
+// does, or moves the same data to a more worn block.
+pub spec fn is_most_urgent_first(
+  erase_counts: [u32],
+  ages: [Ticks?],
+  gap: u32,
+  swaps: [Swap],
+) -> Bool {
+  every i, swap in swaps { is_most_urgent(erase_counts, ages, gap, swaps[..i], swap) }
+}
+
+spec fn is_most_urgent(
+  erase_counts: [u32],
+  ages: [Ticks?],
+  gap: u32,
+  earlier: [Swap],
+  swap: Swap,
+) -> Bool {
+  0 <= swap.to < erase_counts.size and every from in 0..erase_counts.size {
+    every to in 0..erase_counts.size {
+      if is_useful(erase_counts, ages, gap, from, to)
+          and not moves(earlier, from)
+          and not moves(earlier, to) {
+        age_at(ages, from) <= age_at(ages, swap.from)
+          and (from != swap.from or erase_counts[to] <= erase_counts[swap.to])
+      }
+    }
+  }
+}
+
+// A block's age, or -1 if it has none.
+spec fn age_at(ages: [Ticks?], block: Int) -> Int {
+  if 0 <= block < ages.size and ages[block] is some(ticks) { ticks } else { -1 }
+}
+
+// Whether the list has each block that has an age, just once, with its true erase count and age.
+spec fn describes(candidates: [Candidate], erase_counts: [u32], ages: [Ticks?]) -> Bool {
+  candidates.all_distinct(candidate => candidate.block)
+    and (every candidate in candidates {
+      candidate.block < erase_counts.size
+        and candidate.erase_count == erase_counts[candidate.block]
+        and candidate.age == age_at(ages, candidate.block)
+    })
+    and every block in 0..ages.size {
+      if age_at(ages, block) >= 0 {
+        any candidate in candidates { candidate.block == block }
+      }
+    }
+}
+
+proof fn most_urgent_goes_next(
+  erase_counts: [u32],
+  ages: [Ticks?],
+  gap: u32,
+  swaps: [Swap],
+  next: Swap,
+) {
+  require is_most_urgent_first(erase_counts, ages, gap, swaps)
+  require is_most_urgent(erase_counts, ages, gap, swaps, next)
+  claim is_most_urgent_first(erase_counts, ages, gap, swaps + [next])
+
+  prove every i in 0..=swaps.size { (swaps + [next])[..i] == swaps[..i] }
 }
