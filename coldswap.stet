@@ -4,7 +4,11 @@
 
 pub module
 
-import ./pairing
+must be proved
+must not panic
+must terminate
+
+import ./pairing { moves, share_no_block }
 
 // A point in time or a length of time, in whatever unit the caller counts. It's never negative.
 pub type Ticks = pairing.Ticks
@@ -73,18 +77,86 @@ pub fn plan<E>(
   now: Ticks,
   policy: Policy,
 ) -> Plan fails UnknownBlock | E {
+  // These hold whatever the lookup answers. proved.stet has the claims that depend on the ages.
+  claim if succeeds { share_no_block(result.swaps) }
+  claim if succeeds { result.swaps.size <= policy.budget }
+  claim if succeeds {
+    every swap in result.swaps {
+      0 <= swap.from < erase_counts.size
+        and 0 <= swap.to < erase_counts.size
+        and erase_counts[swap.to] >= erase_counts[swap.from] + policy.min_wear_gap
+    }
+  }
+
+  claim if succeeds {
+    every past in history {
+      if now < past.at + policy.cooldown {
+        not moves(result.swaps, past.swap.from) and not moves(result.swaps, past.swap.to)
+      }
+    }
+  }
+
+  // A block has a reason exactly when it's left alone, and the reason is true.
+  claim if succeeds {
+    result.skip_reasons.size == erase_counts.size and every block, reason in result.skip_reasons {
+      (reason is none) == moves(result.swaps, block)
+    }
+  }
+
+  claim if succeeds {
+    every block, reason in result.skip_reasons {
+      if reason is some(:cooling_down(at)) {
+        now < at + policy.cooldown and is_latest_swap(history, block, at)
+      } else {
+        has_rested(history, block, now, policy.cooldown)
+      }
+    }
+  }
+
+  claim if succeeds and result.skip_reasons.has(:over_budget) { result.swaps.size == policy.budget }
+
   cooling_since = find_cooling(erase_counts.size, history, now, policy.cooldown)
+
+  // A lookup may cost a read from the device, so it's saved for the blocks that could move.
   ages = List.filled_by(erase_counts.size, block => {
     if cooling_since[block] is none { age_of(block) } else { none }
   })
+
+  plan_from_ages(erase_counts, ages, cooling_since, policy)
+}
+
+fn plan_from_ages(
+  erase_counts: [u32],
+  ages: [Ticks?],
+  cooling_since: [Ticks?],
+  policy: Policy,
+) -> Plan {
+  require ages.size == erase_counts.size, cooling_since.size == erase_counts.size
+  spec all_swaps =
+    pairing.pair_up(erase_counts, movable_ages(ages, cooling_since), policy.min_wear_gap)
+  claim result.swaps == all_swaps.first_items(policy.budget)
+  claim every block, reason in result.skip_reasons {
+    (reason == :over_budget) == (moves(all_swaps, block) and not moves(result.swaps, block))
+  }
 
   var skip_reasons = List.filled_by(ages.size, block => {
     some(reason_if_unpaired(cooling_since[block], ages[block]))
   })
 
-  var swaps = pairing.pair_up(erase_counts, ages, policy.min_wear_gap)
+  var swaps = pairing.pair_up(erase_counts, movable_ages(ages, cooling_since), policy.min_wear_gap)
+  spec unpaired_reasons = skip_reasons
   for rank, swap in swaps {
-    reason: SkipReason? = if rank < policy.budget { none } else { :over_budget }
+    invariant skip_reasons.size == ages.size
+    invariant every k in 0..rank {
+      reason_for_rank(k, policy.budget) == skip_reasons[swaps[k].from]
+        and reason_for_rank(k, policy.budget) == skip_reasons[swaps[k].to]
+    }
+
+    invariant every block in 0..ages.size {
+      moves(swaps[..rank], block) or skip_reasons[block] == unpaired_reasons[block]
+    }
+
+    reason = reason_for_rank(rank, policy.budget)
     skip_reasons[swap.from] = reason
     skip_reasons[swap.to] = reason
   }
@@ -100,8 +172,17 @@ fn find_cooling(
   now: Ticks,
   cooldown: Ticks,
 ) -> List<Ticks?> {
+  claim succeeds == names_only_known_blocks(history, block_count)
+  claim if succeeds {
+    result.size == block_count and is_cooling_exact(result, history, now, cooldown)
+  }
+
   var cooling_since = List<Ticks?>.filled(block_count, none)
-  for past in history {
+  for done, past in history {
+    invariant cooling_since.size == block_count
+    invariant names_only_known_blocks(history[..done], block_count)
+    invariant is_cooling_exact(cooling_since, history[..done], now, cooldown)
+
     for block in [past.swap.from, past.swap.to] {
       edit since = cooling_since.get(block) else fail UnknownBlock { block }
       if past.is_cooling_down(now, cooldown) { since = max(past.at, since else past.at) }
@@ -111,7 +192,56 @@ fn find_cooling(
   cooling_since
 }
 
+// Takes away the age of each block that's cooling down, which keeps it out of the pairing.
+fn movable_ages(ages: [Ticks?], cooling_since: [Ticks?]) -> List<Ticks?> {
+  require cooling_since.size == ages.size
+
+  List.filled_by(ages.size, block => if cooling_since[block] is none { ages[block] } else { none })
+}
+
 fn reason_if_unpaired(cooling_since: Ticks?, age: Ticks?) -> SkipReason {
   if cooling_since is some(at) { return :cooling_down(at) }
   if age is none { :unavailable } else { :no_partner }
+}
+
+fn reason_for_rank(rank: Int, budget: Budget) -> SkipReason? {
+  if rank < budget { none } else { :over_budget }
+}
+
+// The claims are written in terms of these definitions, which are never compiled.
+
+pub spec fn names_only_known_blocks(history: [PastSwap], block_count: Int) -> Bool {
+  every past in history {
+    0 <= past.swap.from < block_count and 0 <= past.swap.to < block_count
+  }
+}
+
+spec fn PastSwap.moved(self, block: Int) -> Bool { @swap.from == block or @swap.to == block }
+
+// Whether a whole cooldown has passed since each of the block's swaps.
+pub spec fn has_rested(history: [PastSwap], block: Int, now: Int, cooldown: Int) -> Bool {
+  every past in history {
+    if past.moved(block) { past.at + cooldown <= now }
+  }
+}
+
+spec fn is_latest_swap(history: [PastSwap], block: Int, at: Int) -> Bool {
+  (any past in history { past.moved(block) and past.at == at }) and every past in history {
+    if past.moved(block) { past.at <= at }
+  }
+}
+
+spec fn is_cooling_exact(
+  cooling_since: [Ticks?],
+  history: [PastSwap],
+  now: Int,
+  cooldown: Int,
+) -> Bool {
+  every block, since in cooling_since {
+    if since is some(at) {
+      now < at + cooldown and is_latest_swap(history, block, at)
+    } else {
+      has_rested(history, block, now, cooldown)
+    }
+  }
 }

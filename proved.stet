@@ -1,0 +1,124 @@
+// This file is only here for its proofs, and the package's users can't import it.
+//
+// `plan` can't make claims about what its lookup answers, since a lookup may read a device and give
+// a new answer each time. So they're made here, of a lookup that reads any list of ages.
+
+import ./coldswap { Plan, PastSwap, Policy, Ticks, has_rested, names_only_known_blocks }
+import ./pairing { is_most_urgent_first, is_useful, moves }
+
+pub fn plan_with_ages(
+  erase_counts: [u32],
+  ages: [Ticks?],
+  history: [PastSwap],
+  now: Ticks,
+  policy: Policy,
+) -> Plan {
+  require ages.size == erase_counts.size
+  spec movable = ages_of_rested(ages, history, now, policy.cooldown)
+  spec gap = policy.min_wear_gap
+
+  claim succeeds == names_only_known_blocks(history, erase_counts.size)
+
+  // Each swap is useful, and is the most urgent one that's left.
+  claim if succeeds {
+    every swap in result.swaps { is_useful(erase_counts, movable, gap, swap.from, swap.to) }
+  }
+
+  claim if succeeds {
+    is_most_urgent_first(erase_counts, movable, gap, result.swaps)
+  }
+
+  // No budget is left unused while a useful swap remains.
+  claim if succeeds and result.swaps.size < policy.budget {
+    pairing.leaves_nothing_useful(erase_counts, movable, gap, result.swaps)
+  }
+
+  // A block is called unavailable exactly when it has rested and has no age.
+  claim if succeeds {
+    every block, reason in result.skip_reasons {
+      (reason == :unavailable)
+        == (ages[block] is none and has_rested(history, block, now, policy.cooldown))
+    }
+  }
+
+  // No two blocks that are said to have no partner could be usefully swapped with each other.
+  claim if succeeds {
+    every from, from_reason in result.skip_reasons {
+      every to, to_reason in result.skip_reasons {
+        if from_reason == :no_partner and to_reason == :no_partner {
+          not is_useful(erase_counts, movable, gap, from, to)
+        }
+      }
+    }
+  }
+
+  coldswap.plan(erase_counts, block => ages[block], history, now, policy)
+}
+
+pub data Unreadable {}
+
+// A generic function is only proved for the types that it's given, so this gives `plan` a lookup
+// that can fail.
+pub fn plan_with_failures(
+  erase_counts: [u32],
+  ages: [Ticks?],
+  history: [PastSwap],
+  now: Ticks,
+  policy: Policy,
+) -> Plan {
+  coldswap.plan(erase_counts, block => {
+    ages.get(block) else fail Unreadable {}
+  }, history, now, policy)
+}
+
+// A caller who records a plan's swaps isn't told to move any of their blocks before the cooldown is
+// over, however the wear and the ages have changed by then.
+pub fn plan_again(
+  made: Plan,
+  made_at: Ticks,
+  erase_counts: [u32],
+  ages: [Ticks?],
+  history: [PastSwap],
+  now: Ticks,
+  policy: Policy,
+) -> Plan {
+  require ages.size == erase_counts.size
+  claim if succeeds and now - made_at < policy.cooldown {
+    every swap in result.swaps {
+      not moves(made.swaps, swap.from) and not moves(made.swaps, swap.to)
+    }
+  }
+
+  recorded = made.swaps.map(swap => PastSwap { swap, at: made_at })
+  coldswap.plan(erase_counts, block => ages[block], history + recorded, now, policy)
+}
+
+// The budget only cuts a plan short, and the blocks that it cuts are the ones called over budget.
+pub fn plan_with_and_without_budget(
+  erase_counts: [u32],
+  ages: [Ticks?],
+  history: [PastSwap],
+  now: Ticks,
+  policy: Policy,
+) -> (Plan, Plan) {
+  require ages.size == erase_counts.size
+  claim if succeeds { result.0.swaps == result.1.swaps.first_items(policy.budget) }
+  claim if succeeds {
+    every block, reason in result.0.skip_reasons {
+      (reason == :over_budget)
+        == (moves(result.1.swaps, block) and not moves(result.0.swaps, block))
+    }
+  }
+
+  unlimited = Policy { ..policy, budget: Int.max_value() }
+  (
+    coldswap.plan(erase_counts, block => ages[block], history, now, policy),
+    coldswap.plan(erase_counts, block => ages[block], history, now, unlimited),
+  )
+}
+
+// The ages, with none for each block that's cooling down.
+spec fn ages_of_rested(ages: [Ticks?], history: [PastSwap], now: Int, cooldown: Int) -> [Ticks?] {
+  range_list(0, ages.size)
+    .map(block => if has_rested(history, block, now, cooldown) { ages[block] } else { none })
+}
