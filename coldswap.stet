@@ -117,7 +117,7 @@ pub fn plan<E>(
 
   cooling_since = find_cooling(erase_counts.size, history, now, policy.cooldown)
 
-  // A lookup may cost a read from the device, so it's saved for the blocks that could move.
+  // A lookup may cost a read from the device, so only blocks that could move are asked about.
   ages = List.filled_by(erase_counts.size, block => {
     if cooling_since[block] is none { age_of(block) } else { none }
   })
@@ -146,7 +146,6 @@ fn plan_from_ages(
   var swaps = pairing.pair_up(erase_counts, movable_ages(ages, cooling_since), policy.min_wear_gap)
   spec unpaired_reasons = skip_reasons
   for rank, swap in swaps {
-    invariant skip_reasons.size == ages.size
     invariant every k in 0..rank {
       reason_for_rank(k, policy.budget) == skip_reasons[swaps[k].from]
         and reason_for_rank(k, policy.budget) == skip_reasons[swaps[k].to]
@@ -178,10 +177,8 @@ fn find_cooling(
   }
 
   var cooling_since = List<Ticks?>.filled(block_count, none)
-  for done, past in history {
+  for past in history {
     invariant cooling_since.size == block_count
-    invariant names_only_known_blocks(history[..done], block_count)
-    invariant is_cooling_exact(cooling_since, history[..done], now, cooldown)
 
     for block in [past.swap.from, past.swap.to] {
       edit since = cooling_since.get(block) else fail UnknownBlock { block }

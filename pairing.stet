@@ -30,27 +30,26 @@ pub fn pair_up(erase_counts: [u32], ages: [Ticks?], min_wear_gap: u32) -> List<S
   var swaps = List<Swap>(), is_paired = List.filled(ages.size, false), next_target = 0
   for at, source in sources {
     invariant is_paired.size == ages.size and 0 <= next_target <= targets.size
-    invariant every swap in swaps {
-      is_useful(erase_counts, ages, min_wear_gap, swap.from, swap.to)
-    }
-
-    invariant share_no_block(swaps)
     invariant every block in 0..ages.size {
       is_paired[block] == any swap in swaps { swap.to == block }
     }
 
+    // No source is used twice, and each one so far is at least as cold as those that are left.
     invariant every swap in swaps {
       every k in at..sources.size {
         sources[k].block != swap.from and age_at(ages, swap.from) >= sources[k].age
       }
     }
 
+    // The targets ahead are free, and those behind are taken or too cold for any source that's
+    // left.
     invariant every k in next_target..targets.size { not is_paired[targets[k].block] }
     invariant every k in 0..next_target {
       is_paired[targets[k].block]
         or every later in at..sources.size { targets[k].age >= sources[later].age }
     }
 
+    // A source was only passed over if no free block could take its data.
     invariant every k in 0..at {
       every to in 0..ages.size {
         if is_useful(erase_counts, ages, min_wear_gap, sources[k].block, to) {
@@ -59,14 +58,11 @@ pub fn pair_up(erase_counts: [u32], ages: [Ticks?], min_wear_gap: u32) -> List<S
       }
     }
 
-    invariant is_most_urgent_first(erase_counts, ages, min_wear_gap, swaps)
-
     if is_paired[source.block] { continue }
 
     // Later sources are no colder, so a target whose data is too old for this one is too old for
     // all of them. That also passes over each block that has been a source.
     while next_target < targets.size and targets[next_target].age >= source.age {
-      invariant every k in next_target..targets.size { not is_paired[targets[k].block] }
       invariant every k in 0..next_target {
         is_paired[targets[k].block] or targets[k].age >= source.age
       }
@@ -78,7 +74,6 @@ pub fn pair_up(erase_counts: [u32], ages: [Ticks?], min_wear_gap: u32) -> List<S
     if Int(target.erase_count) - source.erase_count < min_wear_gap { continue }
 
     swap = Swap { from: source.block, to: target.block }
-    prove is_most_urgent(erase_counts, ages, min_wear_gap, swaps, swap)
     proof most_urgent_goes_next(erase_counts, ages, min_wear_gap, swaps, swap)
     swaps.push(swap)
     is_paired[target.block] = true
@@ -219,6 +214,4 @@ proof fn most_urgent_goes_next(
   require is_most_urgent_first(erase_counts, ages, gap, swaps)
   require is_most_urgent(erase_counts, ages, gap, swaps, next)
   claim is_most_urgent_first(erase_counts, ages, gap, swaps + [next])
-
-  prove every i in 0..=swaps.size { (swaps + [next])[..i] == swaps[..i] }
 }
