@@ -5,10 +5,11 @@
 pub module
 
 must be proved
-must not panic
-must terminate
 
-import ./pairing { moves, share_no_block }
+// `must not panic` would also bind each caller's lookup, so proved.stet claims that instead.
+must only panic explicitly
+
+import ./pairing { Limits, moves, share_no_block }
 
 // A point in time or a length of time, in whatever unit the caller counts. It's never negative.
 pub type Ticks = pairing.Ticks
@@ -39,8 +40,11 @@ pub type SkipReason =
   | unavailable
   // With a large enough budget, the block would have been swapped.
   | over_budget
-  // No swap with this block would level wear, apart from any with a block that's needed for a
-  // better swap or can't be moved. A larger budget wouldn't change that.
+  // The block is in the upper half of the range of wear, so its data can stay, and no colder data
+  // was left to move onto it. The range is that of the blocks that could be moved.
+  | already_worn
+  // The block is in the lower half of that range, but no block was left that would level wear by
+  // swapping with it.
   | no_partner
 
 pub data Plan {
@@ -132,18 +136,27 @@ fn plan_from_ages(
   policy: Policy,
 ) -> Plan {
   require ages.size == erase_counts.size, cooling_since.size == erase_counts.size
+  spec can_move = movable_ages(ages, cooling_since)
   spec all_swaps =
-    pairing.pair_up(erase_counts, movable_ages(ages, cooling_since), policy.min_wear_gap)
+    pairing.pair_up(erase_counts, can_move, limits_for(erase_counts, can_move, policy))
   claim result.swaps == all_swaps.first_items(policy.budget)
   claim every block, reason in result.skip_reasons {
     (reason == :over_budget) == (moves(all_swaps, block) and not moves(result.swaps, block))
   }
 
+  claim result.skip_reasons.size == ages.size
+  claim every block, reason in result.skip_reasons {
+    (reason == :unavailable) == (cooling_since[block] is none and ages[block] is none)
+  }
+
+  movable = movable_ages(ages, cooling_since)
+  limits = limits_for(erase_counts, movable, policy)
   var skip_reasons = List.filled_by(ages.size, block => {
-    some(reason_if_unpaired(cooling_since[block], ages[block]))
+    is_worn = erase_counts[block] > limits.max_source_wear
+    some(reason_if_unpaired(cooling_since[block], ages[block], is_worn))
   })
 
-  var swaps = pairing.pair_up(erase_counts, movable_ages(ages, cooling_since), policy.min_wear_gap)
+  var swaps = pairing.pair_up(erase_counts, movable, limits)
   spec unpaired_reasons = skip_reasons
   for rank, swap in swaps {
     invariant every k in 0..rank {
@@ -196,9 +209,21 @@ fn movable_ages(ages: [Ticks?], cooling_since: [Ticks?]) -> List<Ticks?> {
   List.filled_by(ages.size, block => if cooling_since[block] is none { ages[block] } else { none })
 }
 
-fn reason_if_unpaired(cooling_since: Ticks?, age: Ticks?) -> SkipReason {
+// Cold data only leaves a block in the lower half of the range of wear. Otherwise the very coldest
+// data would hop from one worn block to the next, and use up the budget while the rest stays
+// parked.
+fn limits_for(erase_counts: [u32], movable: [Ticks?], policy: Policy) -> Limits {
+  require movable.size == erase_counts.size
+
+  Limits {
+    max_source_wear: pairing.wear_midpoint(erase_counts, movable),
+    min_wear_gap: policy.min_wear_gap,
+  }
+}
+
+fn reason_if_unpaired(cooling_since: Ticks?, age: Ticks?, is_worn: Bool) -> SkipReason {
   if cooling_since is some(at) { return :cooling_down(at) }
-  if age is none { :unavailable } else { :no_partner }
+  if age is none { :unavailable } else if is_worn { :already_worn } else { :no_partner }
 }
 
 fn reason_for_rank(rank: Int, budget: Budget) -> SkipReason? {

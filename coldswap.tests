@@ -28,12 +28,30 @@ test "a budget of 0 moves nothing" {
 test "a wear gap rules out the swaps that gain less" {
   expect plan_with(Policy { cooldown: 0, budget: 9, min_wear_gap: 800 }) == Plan {
     swaps: [Swap { from: 2, to: 1 }],
-    skip_reasons: [:no_partner, none, none, :no_partner, :no_partner],
+    skip_reasons: [:no_partner, none, none, :already_worn, :no_partner],
   }
 }
 
 test "by default, equally worn blocks aren't swapped" {
   expect plan([7, 7], block => ages[block], [], 0, Policy { cooldown: 0, budget: 9 }).swaps == []
+}
+
+test "cold data that's already on a worn block leaves the budget to data that's parked" {
+  policy = Policy { cooldown: 0, budget: 1 }
+  write_ages: List<Ticks> = [500, 400, 1]
+  expect plan([456, 10, 900], block => write_ages[block], [], 0, policy)
+    == Plan { swaps: [Swap { from: 1, to: 2 }], skip_reasons: [:already_worn, none, none] }
+
+  // A block that's exactly halfway counts as lightly worn.
+  expect plan([455, 10, 900], block => write_ages[block], [], 0, policy)
+    == Plan { swaps: [Swap { from: 0, to: 2 }], skip_reasons: [none, :no_partner, none] }
+}
+
+test "a bad block that was never erased doesn't make the others look worn" {
+  write_ages: List<Ticks?> = [none, 500, 1]
+  planned =
+    plan([0, 800, 900], block => write_ages[block], [], 0, Policy { cooldown: 0, budget: 1 })
+  expect planned.swaps == [Swap { from: 1, to: 2 }]
 }
 
 test "a block with no age is left alone" {

@@ -7,19 +7,20 @@ pub type Ticks = Int where it >= 0
 // newer data on `to` goes to `from`.
 pub data Swap { from: Int, to: Int }
 
+// What a swap has to meet to be worth its two erases.
+pub data Limits { max_source_wear: u32, min_wear_gap: u32 }
+
 type Candidate { block: Size, erase_count: u32, age: Ticks }
 
 // Returns swaps, most urgent first, until no useful one is left. Each takes the coldest data that
 // can still move to the most worn block that can take it. A block with no age takes no part.
-pub fn pair_up(erase_counts: [u32], ages: [Ticks?], min_wear_gap: u32) -> List<Swap> {
+pub fn pair_up(erase_counts: [u32], ages: [Ticks?], limits: Limits) -> List<Swap> {
   require ages.size == erase_counts.size
-  claim every swap in result {
-    is_useful(erase_counts, ages, min_wear_gap, swap.from, swap.to)
-  }
+  claim every swap in result { is_useful(erase_counts, ages, limits, swap.from, swap.to) }
 
   claim share_no_block(result)
-  claim leaves_nothing_useful(erase_counts, ages, min_wear_gap, result)
-  claim is_most_urgent_first(erase_counts, ages, min_wear_gap, result)
+  claim leaves_nothing_useful(erase_counts, ages, limits, result)
+  claim is_most_urgent_first(erase_counts, ages, limits, result)
 
   candidates = list_candidates(erase_counts, ages)
   sources = coldest_first(candidates)
@@ -52,13 +53,13 @@ pub fn pair_up(erase_counts: [u32], ages: [Ticks?], min_wear_gap: u32) -> List<S
     // A source was only passed over if no free block could take its data.
     invariant every k in 0..at {
       every to in 0..ages.size {
-        if is_useful(erase_counts, ages, min_wear_gap, sources[k].block, to) {
+        if is_useful(erase_counts, ages, limits, sources[k].block, to) {
           moves(swaps, sources[k].block) or moves(swaps, to)
         }
       }
     }
 
-    if is_paired[source.block] { continue }
+    if is_paired[source.block] or source.erase_count > limits.max_source_wear { continue }
 
     // Later sources are no colder, so a target whose data is too old for this one is too old for
     // all of them. That also passes over each block that has been a source.
@@ -71,16 +72,34 @@ pub fn pair_up(erase_counts: [u32], ages: [Ticks?], min_wear_gap: u32) -> List<S
     }
 
     target = targets.get(next_target) else break
-    if Int(target.erase_count) - source.erase_count < min_wear_gap { continue }
+    if Int(target.erase_count) - source.erase_count < limits.min_wear_gap { continue }
 
     swap = Swap { from: source.block, to: target.block }
-    proof most_urgent_goes_next(erase_counts, ages, min_wear_gap, swaps, swap)
+    proof most_urgent_goes_next(erase_counts, ages, limits, swaps, swap)
     swaps.push(swap)
     is_paired[target.block] = true
     next_target += 1
   }
 
   swaps
+}
+
+// Returns the erase count halfway between the least and the most worn blocks that have an age,
+// rounded down. If no block has one, there's nothing to compare it with, and it's 0.
+pub fn wear_midpoint(erase_counts: [u32], ages: [Ticks?]) -> u32 {
+  require ages.size == erase_counts.size
+  claim every least in 0..ages.size {
+    every most in 0..ages.size {
+      if spans_wear(erase_counts, ages, least, most) {
+        result == (erase_counts[least] + erase_counts[most]) / 2
+      }
+    }
+  }
+
+  wear = list_candidates(erase_counts, ages).map(candidate => candidate.erase_count)
+  least_wear = wear.min() else return 0
+  most_wear = wear.max() else return 0
+  u32((Int(least_wear) + most_wear) / 2)
 }
 
 fn list_candidates(erase_counts: [u32], ages: [Ticks?]) -> List<Candidate> {
@@ -133,23 +152,31 @@ pub spec fn share_no_block(swaps: [Swap]) -> Bool {
   }
 }
 
-// A swap is useful if it sends older data onto a block that's more worn by at least the gap.
-pub spec fn is_useful(erase_counts: [u32], ages: [Ticks?], gap: u32, from: Int, to: Int) -> Bool {
+// A swap is useful if it sends older data from a lightly worn block to one that's more worn by at
+// least the gap.
+pub spec fn is_useful(
+  erase_counts: [u32],
+  ages: [Ticks?],
+  limits: Limits,
+  from: Int,
+  to: Int,
+) -> Bool {
   0 <= from < erase_counts.size
     and 0 <= to < erase_counts.size
     and 0 <= age_at(ages, to) < age_at(ages, from)
-    and erase_counts[to] >= erase_counts[from] + gap
+    and erase_counts[to] >= erase_counts[from] + limits.min_wear_gap
+    and erase_counts[from] <= limits.max_source_wear
 }
 
 pub spec fn leaves_nothing_useful(
   erase_counts: [u32],
   ages: [Ticks?],
-  gap: u32,
+  limits: Limits,
   swaps: [Swap],
 ) -> Bool {
   every from in 0..erase_counts.size {
     every to in 0..erase_counts.size {
-      if is_useful(erase_counts, ages, gap, from, to) { moves(swaps, from) or moves(swaps, to) }
+      if is_useful(erase_counts, ages, limits, from, to) { moves(swaps, from) or moves(swaps, to) }
     }
   }
 }
@@ -159,27 +186,36 @@ pub spec fn leaves_nothing_useful(
 pub spec fn is_most_urgent_first(
   erase_counts: [u32],
   ages: [Ticks?],
-  gap: u32,
+  limits: Limits,
   swaps: [Swap],
 ) -> Bool {
-  every i, swap in swaps { is_most_urgent(erase_counts, ages, gap, swaps[..i], swap) }
+  every i, swap in swaps { is_most_urgent(erase_counts, ages, limits, swaps[..i], swap) }
 }
 
 spec fn is_most_urgent(
   erase_counts: [u32],
   ages: [Ticks?],
-  gap: u32,
+  limits: Limits,
   earlier: [Swap],
   swap: Swap,
 ) -> Bool {
   0 <= swap.to < erase_counts.size and every from in 0..erase_counts.size {
     every to in 0..erase_counts.size {
-      if is_useful(erase_counts, ages, gap, from, to)
+      if is_useful(erase_counts, ages, limits, from, to)
           and not moves(earlier, from)
           and not moves(earlier, to) {
         age_at(ages, from) <= age_at(ages, swap.from)
           and (from != swap.from or erase_counts[to] <= erase_counts[swap.to])
       }
+    }
+  }
+}
+
+// Whether these are the least and the most worn of the blocks that have an age.
+spec fn spans_wear(erase_counts: [u32], ages: [Ticks?], least: Int, most: Int) -> Bool {
+  age_at(ages, least) >= 0 and age_at(ages, most) >= 0 and every block in 0..ages.size {
+    if age_at(ages, block) >= 0 {
+      erase_counts[least] <= erase_counts[block] <= erase_counts[most]
     }
   }
 }
@@ -207,11 +243,11 @@ spec fn describes(candidates: [Candidate], erase_counts: [u32], ages: [Ticks?]) 
 proof fn most_urgent_goes_next(
   erase_counts: [u32],
   ages: [Ticks?],
-  gap: u32,
+  limits: Limits,
   swaps: [Swap],
   next: Swap,
 ) {
-  require is_most_urgent_first(erase_counts, ages, gap, swaps)
-  require is_most_urgent(erase_counts, ages, gap, swaps, next)
-  claim is_most_urgent_first(erase_counts, ages, gap, swaps + [next])
+  require is_most_urgent_first(erase_counts, ages, limits, swaps)
+  require is_most_urgent(erase_counts, ages, limits, swaps, next)
+  claim is_most_urgent_first(erase_counts, ages, limits, swaps + [next])
 }

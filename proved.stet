@@ -4,7 +4,7 @@
 // a new answer each time. So they're made here, of a lookup that reads any list of ages.
 
 import ./coldswap { Plan, PastSwap, Policy, Ticks, has_rested, names_only_known_blocks }
-import ./pairing { is_most_urgent_first, is_useful, moves }
+import ./pairing { Limits, is_most_urgent_first, is_useful, moves }
 
 pub fn plan_with_ages(
   erase_counts: [u32],
@@ -15,22 +15,25 @@ pub fn plan_with_ages(
 ) -> Plan {
   require ages.size == erase_counts.size
   spec movable = ages_of_rested(ages, history, now, policy.cooldown)
-  spec gap = policy.min_wear_gap
+  spec midpoint = pairing.wear_midpoint(erase_counts, movable)
+  spec limits = Limits { max_source_wear: midpoint, min_wear_gap: policy.min_wear_gap }
 
+  claim never panics
+  claim terminates
   claim succeeds == names_only_known_blocks(history, erase_counts.size)
 
   // Each swap is useful, and is the most urgent one that's left.
   claim if succeeds {
-    every swap in result.swaps { is_useful(erase_counts, movable, gap, swap.from, swap.to) }
+    every swap in result.swaps { is_useful(erase_counts, movable, limits, swap.from, swap.to) }
   }
 
   claim if succeeds {
-    is_most_urgent_first(erase_counts, movable, gap, result.swaps)
+    is_most_urgent_first(erase_counts, movable, limits, result.swaps)
   }
 
   // No budget is left unused while a useful swap remains.
   claim if succeeds and result.swaps.size < policy.budget {
-    pairing.leaves_nothing_useful(erase_counts, movable, gap, result.swaps)
+    pairing.leaves_nothing_useful(erase_counts, movable, limits, result.swaps)
   }
 
   // A block is called unavailable exactly when it has rested and has no age.
@@ -41,12 +44,21 @@ pub fn plan_with_ages(
     }
   }
 
-  // No two blocks that are said to have no partner could be usefully swapped with each other.
+  // A block that's called already worn is above the midpoint, and one with no partner isn't.
+  claim if succeeds {
+    every block, reason in result.skip_reasons {
+      (reason != :already_worn or erase_counts[block] > midpoint)
+        and (reason != :no_partner or erase_counts[block] <= midpoint)
+    }
+  }
+
+  // No two blocks that were skipped for one of those reasons could be usefully swapped.
   claim if succeeds {
     every from, from_reason in result.skip_reasons {
       every to, to_reason in result.skip_reasons {
-        if from_reason == :no_partner and to_reason == :no_partner {
-          not is_useful(erase_counts, movable, gap, from, to)
+        if from_reason is some(:no_partner | :already_worn)
+            and to_reason is some(:no_partner | :already_worn) {
+          not is_useful(erase_counts, movable, limits, from, to)
         }
       }
     }

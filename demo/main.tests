@@ -6,3 +6,10 @@ test "swaps spread the wear over every block" {
   (least, most) = run_device(100_000, policy).wear()
   expect least >= 1_200 and most <= 2_000
 }
+
+// The coldest data could take every swap, by moving to and fro between a few worn blocks.
+test "no cold data stays parked, whatever the cooldown and the wear gap" {
+  policy = Policy { cooldown: each(0, 500, 5_000), budget: 2, min_wear_gap: each(1, 200) }
+  (least, most) = run_device(100_000, policy).wear()
+  expect least >= 500 and most <= 2_500
+}
