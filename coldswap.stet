@@ -185,9 +185,8 @@ fn find_cooling(
   cooldown: Ticks,
 ) -> List<Ticks?> {
   claim succeeds == names_only_known_blocks(history, block_count)
-  claim if succeeds {
-    result.size == block_count and is_cooling_exact(result, history, now, cooldown)
-  }
+  claim if succeeds { result.size == block_count }
+  claim if succeeds { is_cooling_exact(result, history, now, cooldown) }
 
   var cooling_since = List<Ticks?>.filled(block_count, none)
   for past in history {
