@@ -3,6 +3,9 @@
 // `plan` can't make claims about what its lookup answers, since a lookup may read a device and give
 // a new answer each time. So they're made here, of a lookup that reads any list of ages.
 
+// coldswap.stet doesn't import this file, so its own `must be proved` doesn't reach these claims.
+must be proved
+
 import ./coldswap { Plan, PastSwap, Policy, Ticks, has_rested, names_only_known_blocks }
 import ./pairing { Limits, is_most_urgent_first, is_useful, moves }
 
