@@ -1,0 +1,155 @@
+// Compares whole plans with a slow model, which is written from README.md and NOTES.md and shares
+// no code with the package.
+import coldswap { PastSwap, Plan, Policy, SkipReason, Swap, Ticks, UnknownBlock }
+import random
+
+// All that `plan` is given.
+data Request {
+  erase_counts: List<u32>,
+  ages: List<Ticks?>,
+  history: List<PastSwap>,
+  now: Ticks,
+  policy: Policy,
+}
+
+fn Request.plan(self) -> Plan {
+  coldswap.plan(@erase_counts, block => @ages[block], @history, @now, @policy)
+}
+
+fn Request.model_plan(self) -> Plan {
+  blocks = List.filled_by(@ages.size, block => block)
+  movable = blocks.filter(block => @cooling_since(block) is none and @ages[block] is not none)
+  midpoint = @midpoint(movable)
+  swaps = @choose_swaps(movable, midpoint, @policy.budget)
+  unlimited_swaps = @choose_swaps(movable, midpoint, Int.max_value())
+
+  skip_reasons: List<SkipReason?> = blocks.map(block => {
+    if is_in(swaps, block) { return none }
+    if @cooling_since(block) is some(at) { return some(SkipReason.cooling_down(at)) }
+    if @ages[block] is none { return some(SkipReason.unavailable) }
+    if is_in(unlimited_swaps, block) { return some(SkipReason.over_budget) }
+    some(if @wear(block) > midpoint { SkipReason.already_worn } else { SkipReason.no_partner })
+  })
+
+  Plan { swaps, skip_reasons }
+}
+
+fn is_in(swaps: [Swap], block: Int) -> Bool {
+  swaps.any(swap => swap.from == block or swap.to == block)
+}
+
+fn Request.wear(self, block: Int) -> Int { @erase_counts[block] }
+
+fn Request.age(self, block: Int) -> Int { @ages[block] else panic("a movable block has an age") }
+
+fn Request.cooling_since(self, block: Int) -> Ticks? {
+  latest = try @history.filter(past => is_in([past.swap], block)).map(past => past.at).max()
+  if i128(latest) + @policy.cooldown > @now { latest } else { none }
+}
+
+fn Request.midpoint(self, movable: [Int]) -> Int {
+  if movable.is_empty() { return 0 }
+  by_wear = movable.sorted_by(block => @wear(block))
+  (@wear(by_wear[0]) + @wear(by_wear[by_wear.size - 1])) / 2
+}
+
+// Looks at every two blocks to choose each swap.
+fn Request.choose_swaps(self, movable: [Int], midpoint: Int, budget: Int) -> List<Swap> {
+  var swaps = List<Swap>()
+  while swaps.size < budget {
+    unpaired = movable.filter(block => not is_in(swaps, block))
+    useful = unpaired.flat_map(from => unpaired.map(to => Swap { from, to })).filter(swap => {
+      @age(swap.from) > @age(swap.to)
+        and @wear(swap.from) <= midpoint
+        and @wear(swap.to) - @wear(swap.from) >= @policy.min_wear_gap
+    })
+
+    most_urgent = useful.min_by(
+      swap => (
+        (-@age(swap.from), @wear(swap.from), swap.from),
+        (-@wear(swap.to), @age(swap.to), swap.to),
+      )
+    ) else break
+    swaps.push(most_urgent)
+  }
+
+  swaps
+}
+
+fn expect_model_plan(request: Request) {
+  named = request.history.flat_map(past => [past.swap.from, past.swap.to].list())
+  if named.first_where(block => not (0 <= block < request.ages.size)) is some(block) {
+    expect request.plan() fails UnknownBlock { block }
+  } else {
+    expect request.plan() == request.model_plan()
+  }
+}
+
+test "a plan agrees with the model on any request" (
+  blocks: List<(u32, Ticks?)>,
+  history: List<PastSwap>,
+  now: Ticks,
+  policy: Policy,
+) {
+  erase_counts = blocks.map(((erase_count, _)) => erase_count)
+  ages = blocks.map(((_, age)) => age)
+  request = Request { erase_counts, ages, history, now, policy }
+  expect_model_plan(request)
+
+  // Most drawn histories are refused, so this one is also tried with its blocks brought in range.
+  if blocks.is_empty() { return }
+  known_history = history.map(past => PastSwap {
+    swap: Swap {
+      from: past.swap.from.floor_mod(blocks.size),
+      to: past.swap.to.floor_mod(blocks.size),
+    },
+    at: past.at,
+  })
+
+  expect_model_plan(Request { ..request, history: known_history })
+}
+
+// Draws wear and ages from below `spread`, so a small one makes many blocks tie. The past swaps
+// fall on both sides of `now` and of the cooldown's end, and are too few to rest every block.
+fn draw_request(edit rng: random.Rng, block_count: Size, spread: Int) -> Request {
+  erase_counts = List.filled_by(block_count, _ => u32(rng.below(spread)))
+  ages: List<Ticks?> = List.filled_by(block_count, _ => {
+    if rng.below(8) == 0 { none } else { some(rng.below(spread)) }
+  })
+
+  history = List.filled_by(rng.below(block_count / 2 + 1), _ => PastSwap {
+    swap: Swap { from: rng.below(block_count), to: rng.below(block_count) },
+    at: rng.below(10),
+  })
+
+  policy = Policy {
+    cooldown: rng.below(4),
+    budget: rng.below(block_count / 2 + 2),
+    min_wear_gap: u32(rng.below(3)),
+  }
+
+  Request { erase_counts, ages, history, now: 8, policy }
+}
+
+test "a plan agrees with the model on small devices, where many blocks tie" (seed: Int) {
+  var rng = random.new(seed)
+  for block_count in 0..=12 {
+    for spread in [2, 4, 20] {
+      expect_model_plan(draw_request(edit rng, block_count, spread))
+    }
+  }
+}
+
+test "a plan agrees with the model on a device of 150 blocks" {
+  var rng = random.new(each(1, 2, 3))
+  expect_model_plan(draw_request(edit rng, 150, each(5, 1_000)))
+}
+
+test "the drawn requests often reach several swaps, and each reason" {
+  var rng = random.new(1)
+  plans = List.filled_by(200, _ => draw_request(edit rng, 12, 4).plan())
+  expect plans.count(plan => plan.swaps.size >= 2) >= 20
+
+  reason = each(SkipReason.cooling_down(8), :unavailable, :over_budget, :already_worn, :no_partner)
+  expect plans.count(plan => plan.skip_reasons.has(reason)) >= 20
+}
