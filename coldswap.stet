@@ -65,8 +65,13 @@ UnknownBlock is Shown {
 }
 
 // Whether this swap still keeps its blocks from moving, as one that's dated after `now` always
-// does. Once it doesn't, the caller can drop it from the history.
-pub fn PastSwap.is_cooling_down(self, now: Ticks, cooldown: Ticks) -> Bool { now - @at < cooldown }
+// does. Once it doesn't, the caller can drop it from the history. That changes no later plan,
+// unless the clock is set back or the cooldown is made longer.
+pub fn PastSwap.is_cooling_down(self, now: Ticks, cooldown: Ticks) -> Bool {
+  claim result == (now < @at + cooldown)
+
+  now - @at < cooldown
+}
 
 // Plans the swaps to make now. It changes nothing, so the caller moves the data, and adds each swap
 // that it made to the history, which can be in any order.

@@ -124,6 +124,12 @@ test "a swap that's dated in the future is still cooling down" {
   expect planned.skip_reasons[2] == :cooling_down(latest)
 }
 
+test "a swap can be dropped from the history just when its cooldown is over" {
+  expect past(2, 1, 1000).is_cooling_down(each(0, 1000, 1099), 100)
+  expect not past(2, 1, 1000).is_cooling_down(each(1100, Int.max_value()), 100)
+  expect past(2, 1, 1000).is_cooling_down(999, 0)
+}
+
 test "a history that names an unknown block is refused, however old the swap is" {
   unknown = each(-1, 5)
   expect plan_after([past(unknown, 1, 1000)], 1000) fails UnknownBlock { block: unknown }

@@ -132,6 +132,31 @@ pub fn plan_with_and_without_budget(
   )
 }
 
+// Dropping the swaps that have cooled down, as README.md's example does, changes no later plan,
+// whatever swaps are recorded after that. It can only hide an unknown block that they named.
+pub fn plan_with_and_without_old_swaps(
+  erase_counts: [u32],
+  ages: [Ticks?],
+  history: [PastSwap],
+  dropped_at: Ticks,
+  dropped_by_cooldown: Ticks,
+  recorded_since: [PastSwap],
+  now: Ticks,
+  policy: Policy,
+) -> (Plan, Plan) {
+  require ages.size == erase_counts.size
+  require now >= dropped_at, policy.cooldown <= dropped_by_cooldown
+  claim succeeds == names_only_known_blocks(history + recorded_since, erase_counts.size)
+  claim if succeeds { result.0 == result.1 }
+
+  var kept = copy history
+  kept.retain(past => past.is_cooling_down(dropped_at, dropped_by_cooldown))
+  (
+    coldswap.plan(erase_counts, block => ages[block], history + recorded_since, now, policy),
+    coldswap.plan(erase_counts, block => ages[block], kept + recorded_since, now, policy),
+  )
+}
+
 // The ages, with none for each block that's cooling down.
 spec fn ages_of_rested(ages: [Ticks?], history: [PastSwap], now: Int, cooldown: Int) -> [Ticks?] {
   range_list(0, ages.size)
