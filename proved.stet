@@ -73,16 +73,27 @@ pub fn plan_with_ages(
 pub data Unreadable {}
 
 // A generic function is only proved for the types that it's given, so this gives `plan` a lookup
-// that can fail.
+// that can fail, for any choice of blocks.
 pub fn plan_with_failures(
   erase_counts: [u32],
   ages: [Ticks?],
+  is_readable: [Bool],
   history: [PastSwap],
   now: Ticks,
   policy: Policy,
 ) -> Plan {
+  require ages.size == erase_counts.size, is_readable.size == erase_counts.size
+
+  // A failure is never hidden, and a block that's cooling down can't cause one.
+  claim if names_only_known_blocks(history, erase_counts.size) {
+    succeeds == every block in 0..erase_counts.size {
+      is_readable[block] or not has_rested(history, block, now, policy.cooldown)
+    }
+  }
+
   coldswap.plan(erase_counts, block => {
-    ages.get(block) else fail Unreadable {}
+    if not is_readable[block] { fail Unreadable {} }
+    ages[block]
   }, history, now, policy)
 }
 
@@ -154,6 +165,26 @@ pub fn plan_with_and_without_old_swaps(
   (
     coldswap.plan(erase_counts, block => ages[block], history + recorded_since, now, policy),
     coldswap.plan(erase_counts, block => ages[block], kept + recorded_since, now, policy),
+  )
+}
+
+// The history can be in any order.
+pub fn plan_with_history_reordered(
+  erase_counts: [u32],
+  ages: [Ticks?],
+  history: [PastSwap],
+  reordered: [PastSwap],
+  now: Ticks,
+  policy: Policy,
+) -> (Plan, Plan) {
+  require ages.size == erase_counts.size
+  require history.all(past => reordered.has(past)), reordered.all(past => history.has(past))
+  claim succeeds == names_only_known_blocks(history, erase_counts.size)
+  claim if succeeds { result.0 == result.1 }
+
+  (
+    coldswap.plan(erase_counts, block => ages[block], history, now, policy),
+    coldswap.plan(erase_counts, block => ages[block], reordered, now, policy),
   )
 }
 
