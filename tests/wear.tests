@@ -1,0 +1,142 @@
+// Runs the planner for a long time on a device that has free and bad blocks, and isn't new. The
+// demo's tests cover a new one that's full.
+import coldswap { PastSwap, Policy, Swap, Ticks }
+import random
+
+const block_count = 64
+const bad_blocks = [20, 40]
+const hot_count = 8
+const write_count = 100_000
+const ticks_between_plans = 50
+
+// The wear that the device's blocks start from.
+const prior_wear = 20_000
+
+// Where a write goes: back on the block that held the data, to the block that has been free the
+// longest, or to the least worn free block.
+type Writes = in_place | longest_free | least_worn_free
+
+type Device {
+  writes: Writes,
+  erase_counts: List<u32>,
+  // The piece of data on each block, or none if it's free or bad. The first few pieces are hot.
+  pieces: List<Int?> = List.filled(block_count, none),
+  // When each piece was last written.
+  written_at: List<Ticks> = [],
+  free_blocks: List<Int> = [],
+  now: Ticks = 0,
+}
+
+// Fills the good blocks, one to a tick. If writes go to free blocks, it leaves six. Otherwise it
+// leaves none, since no plan could wear a free block that the device never writes to.
+fn filled_device(writes: Writes, take erase_counts: List<u32>) -> Device {
+  free_count = if writes is :in_place { 0 } else { 6 }
+  var device = Device { writes, erase_counts }
+  for block in 0..block_count {
+    if bad_blocks.has(block) { continue }
+    if block >= block_count - free_count {
+      device.free_blocks.push(block)
+    } else {
+      device.pieces[block] = device.written_at.size
+      device.written_at.push(device.now)
+      device.now += 1
+    }
+  }
+
+  device
+}
+
+fn Device.age_of(self, block: Int) -> Ticks? {
+  if bad_blocks.has(block) { return none }
+  piece = @pieces[block] else return 0
+  @now - @written_at[piece]
+}
+
+// Only the block that the data leaves is erased, since a free one has been already.
+fn Device.move_to_free_block(edit self, from: Int, to: Int) {
+  @pieces.swap(from, to)
+  @erase_counts[from] += 1
+  @free_blocks.retain(block => block != to)
+  @free_blocks.push(from)
+}
+
+fn Device.rewrite(edit self, piece: Int) {
+  block = @pieces.find_where(held => held == piece) else panic("every piece is on some block")
+  match @writes {
+    :in_place => @erase_counts[block] += 1
+    :longest_free => @move_to_free_block(block, @free_blocks[0])
+    :least_worn_free => {
+      least_worn = @free_blocks.min_by(free => @erase_counts[free]) else panic("a block is free")
+      @move_to_free_block(block, least_worn)
+    }
+  }
+
+  @written_at[piece] = @now
+}
+
+fn Device.exchange(edit self, swap: Swap) {
+  if @free_blocks.has(swap.to) { return @move_to_free_block(swap.from, swap.to) }
+  @pieces.swap(swap.from, swap.to)
+  @erase_counts[swap.from] += 1
+  @erase_counts[swap.to] += 1
+}
+
+// Rewrites a piece of hot data in each tick, and checks that every swap is safe to make.
+fn Device.run(edit self, policy: Policy) {
+  var rng = random.new(1), history = List<PastSwap>(), rests_until = List.filled(block_count, 0)
+  for _ in 0..write_count {
+    @now += 1
+    @rewrite(rng.below(hot_count))
+    if @now % ticks_between_plans != 0 { continue }
+
+    history.retain(past => past.is_cooling_down(@now, policy.cooldown))
+    plan = coldswap.plan(@erase_counts, block => @age_of(block), history, @now, policy)
+    for swap in plan.swaps {
+      expect @pieces[swap.from] is not none and not bad_blocks.has(swap.to)
+      expect rests_until[swap.from] <= @now and rests_until[swap.to] <= @now
+
+      @exchange(swap)
+      history.push(PastSwap { swap, at: @now })
+      rests_until[swap.from] = @now + policy.cooldown
+      rests_until[swap.to] = @now + policy.cooldown
+    }
+  }
+}
+
+// How many more erases the most worn good block has had than the least worn.
+fn Device.wear_spread(self) -> Int {
+  wear = List
+    .filled_by(block_count, block => block)
+    .filter(block => not bad_blocks.has(block))
+    .map(block => Int(@erase_counts[block]))
+    .sorted()
+  wear[wear.size - 1] - wear[0]
+}
+
+// The good blocks are up to 1,000 erases apart. One bad block was never used, and one wore out.
+fn used_wear() -> List<u32> {
+  var rng = random.new(2)
+  var erase_counts = List.filled_by(block_count, _ => u32(prior_wear + rng.below(1_000)))
+  erase_counts[bad_blocks[0]] = 0
+  erase_counts[bad_blocks[1]] = 5 * prior_wear
+  erase_counts
+}
+
+// The first would move data as often as it's allowed to, so its budget is always the limit.
+const policies = [
+  Policy { cooldown: 0, budget: 1 },
+  Policy { cooldown: 500, budget: 2 },
+  Policy { cooldown: 500, budget: 2, min_wear_gap: 50 },
+]
+
+test "without swaps, a used device wears unevenly wherever its writes go" {
+  var device = filled_device(each(Writes.all), used_wear())
+  device.run(Policy { cooldown: 0, budget: 0 })
+  expect device.wear_spread() >= 7_000
+}
+
+test "swaps level a used device that has free and bad blocks" {
+  var device = filled_device(each(Writes.all), used_wear())
+  device.run(each(policies))
+  expect device.wear_spread() <= 300
+}
