@@ -9,6 +9,7 @@ must be proved
 // `must not panic` would also bind each caller's lookup, so proved.stet claims that instead.
 must only panic explicitly
 
+import ./outliers
 import ./pairing { Limits, moves, share_no_block }
 
 // A point in time or a length of time, in whatever unit the caller counts. It's never negative.
@@ -41,7 +42,8 @@ pub type SkipReason =
   // With a large enough budget, the block would have been swapped.
   | over_budget
   // The block is in the upper half of the range of wear, so its data can stay, and no colder data
-  // was left to move onto it. The range is that of the blocks that could be moved.
+  // was left to move onto it. The range is that of the blocks that could be moved, apart from
+  // outliers that already hold the data that suits them.
   | already_worn
   // The block is in the lower half of that range, but no block was left that would level wear by
   // swapping with it.
@@ -220,7 +222,7 @@ fn limits_for(erase_counts: [u32], movable: [Ticks?], policy: Policy) -> Limits 
   require movable.size == erase_counts.size
 
   Limits {
-    max_source_wear: pairing.wear_midpoint(erase_counts, movable),
+    max_source_wear: outliers.range_midpoint(erase_counts, movable),
     min_wear_gap: policy.min_wear_gap,
   }
 }

@@ -221,7 +221,7 @@ spec fn spans_wear(erase_counts: [u32], ages: [Ticks?], least: Int, most: Int) -
 }
 
 // A block's age, or -1 if it has none.
-spec fn age_at(ages: [Ticks?], block: Int) -> Int {
+pub spec fn age_at(ages: [Ticks?], block: Int) -> Int {
   if 0 <= block < ages.size and ages[block] is some(ticks) { ticks } else { -1 }
 }
 

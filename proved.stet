@@ -7,6 +7,7 @@
 must be proved
 
 import ./coldswap { Plan, PastSwap, Policy, Ticks, has_rested, names_only_known_blocks }
+import ./outliers
 import ./pairing { Limits, is_most_urgent_first, is_useful, moves }
 
 pub fn plan_with_ages(
@@ -18,7 +19,7 @@ pub fn plan_with_ages(
 ) -> Plan {
   require ages.size == erase_counts.size
   spec movable = ages_of_rested(ages, history, now, policy.cooldown)
-  spec midpoint = pairing.wear_midpoint(erase_counts, movable)
+  spec midpoint = outliers.range_midpoint(erase_counts, movable)
   spec limits = Limits { max_source_wear: midpoint, min_wear_gap: policy.min_wear_gap }
 
   claim never panics

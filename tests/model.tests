@@ -18,7 +18,7 @@ fn Request.plan(self) -> Plan {
 
 fn Request.model_plan(self) -> Plan {
   blocks = List.filled_by(@ages.size, block => block)
-  movable = blocks.filter(block => @cooling_since(block) is none and @ages[block] is not none)
+  movable = @movable_blocks()
   midpoint = @midpoint(movable)
   swaps = @choose_swaps(movable, midpoint, @policy.budget)
   unlimited_swaps = @choose_swaps(movable, midpoint, Int.max_value())
@@ -32,6 +32,12 @@ fn Request.model_plan(self) -> Plan {
   })
 
   Plan { swaps, skip_reasons }
+}
+
+fn Request.movable_blocks(self) -> List<Int> {
+  List
+    .filled_by(@ages.size, block => block)
+    .filter(block => @cooling_since(block) is none and @ages[block] is not none)
 }
 
 fn is_in(swaps: [Swap], block: Int) -> Bool {
@@ -49,8 +55,21 @@ fn Request.cooling_since(self, block: Int) -> Ticks? {
 
 fn Request.midpoint(self, movable: [Int]) -> Int {
   if movable.is_empty() { return 0 }
-  by_wear = movable.sorted_by(block => @wear(block))
+  counted = movable.filter(block => not @is_settled_outlier(movable, block))
+  by_wear = counted.sorted_by(block => @wear(block))
   (@wear(by_wear[0]) + @wear(by_wear[by_wear.size - 1])) / 2
+}
+
+fn Request.is_settled_outlier(self, movable: [Int], block: Int) -> Bool {
+  by_wear = movable.sorted_by(other => @wear(other))
+  middle = by_wear[movable.size / 8..movable.size - movable.size / 8].map(other => @wear(other))
+  width = middle[middle.size - 1] - middle[0]
+  usual = by_wear.filter(other => middle.any(wear => (@wear(other) - wear).abs() <= width))
+  if usual.has(block) { return false }
+  if @wear(block) > middle[0] { return usual.all(other => @age(other) <= @age(block)) }
+
+  least_worn = usual.filter(other => @wear(other) == @wear(usual[0]))
+  least_worn.all(other => 2 * i128(@age(block)) <= @age(other))
 }
 
 // Looks at every two blocks to choose each swap.
@@ -109,10 +128,13 @@ test "a plan agrees with the model on any request" (
   expect_model_plan(Request { ..request, history: known_history })
 }
 
-// Draws wear and ages from below `spread`, so a small one makes many blocks tie. The past swaps
-// fall on both sides of `now` and of the cooldown's end, and are too few to rest every block.
+// Draws ages and most wear from `spread` values, so a small one makes many blocks tie. The past
+// swaps fall on both sides of `now` and of the cooldown's end.
 fn draw_request(edit rng: random.Rng, block_count: Size, spread: Int) -> Request {
-  erase_counts = List.filled_by(block_count, _ => u32(rng.below(spread)))
+  erase_counts = List.filled_by(block_count, _ => {
+    u32(if rng.below(6) == 0 { rng.below(7 * spread) } else { 3 * spread + rng.below(spread) })
+  })
+
   ages: List<Ticks?> = List.filled_by(block_count, _ => {
     if rng.below(8) == 0 { none } else { some(rng.below(spread)) }
   })
@@ -133,7 +155,7 @@ fn draw_request(edit rng: random.Rng, block_count: Size, spread: Int) -> Request
 
 test "a plan agrees with the model on small devices, where many blocks tie" (seed: Int) {
   var rng = random.new(seed)
-  for block_count in 0..=12 {
+  for block_count in 0..=20 {
     for spread in [2, 4, 20] {
       expect_model_plan(draw_request(edit rng, block_count, spread))
     }
@@ -143,6 +165,18 @@ test "a plan agrees with the model on small devices, where many blocks tie" (see
 test "a plan agrees with the model on a device of 150 blocks" {
   var rng = random.new(each(1, 2, 3))
   expect_model_plan(draw_request(edit rng, 150, each(5, 1_000)))
+}
+
+test "the drawn requests often have a settled outlier at each end" {
+  var rng = random.new(1)
+  is_worn = each(false, true)
+  requests = List.filled_by(200, _ => draw_request(edit rng, 20, 4))
+  expect requests.count(request => {
+    movable = request.movable_blocks()
+    movable.any(block => {
+      request.is_settled_outlier(movable, block) and (request.wear(block) > 12) == is_worn
+    })
+  }) >= 10
 }
 
 test "the drawn requests often reach several swaps, and each reason" {

@@ -104,10 +104,10 @@ fn Device.run(edit self, policy: Policy) {
 }
 
 // How many more erases the most worn good block has had than the least worn.
-fn Device.wear_spread(self) -> Int {
+fn Device.wear_spread(self, left_out: [Int] = []) -> Int {
   wear = List
     .filled_by(block_count, block => block)
-    .filter(block => not bad_blocks.has(block))
+    .filter(block => not bad_blocks.has(block) and not left_out.has(block))
     .map(block => Int(@erase_counts[block]))
     .sorted()
   wear[wear.size - 1] - wear[0]
@@ -137,6 +137,52 @@ test "without swaps, a used device wears unevenly wherever its writes go" {
 
 test "swaps level a used device that has free and bad blocks" {
   var device = filled_device(each(Writes.all), used_wear())
+  device.run(each(policies))
+  expect device.wear_spread() <= 300
+}
+
+// It starts with hot data, with cold data, or with the newest cold data. On a device that has free
+// blocks, the last one starts free.
+const odd_blocks = [0, 30, 57, 63]
+
+test "one block that's far more worn is rested, and the others are still leveled" {
+  odd_block = each(odd_blocks)
+  var erase_counts = used_wear()
+  erase_counts[odd_block] = 2 * prior_wear
+  var device = filled_device(each(Writes.all), erase_counts)
+  device.run(each(policies))
+  expect device.wear_spread(left_out: [odd_block]) <= 300
+  expect device.erase_counts[odd_block] <= 2 * prior_wear + 100
+}
+
+test "one block that's far less worn is put to use, and the others are still leveled" {
+  odd_block = each(odd_blocks)
+  var erase_counts = used_wear()
+  erase_counts[odd_block] = 0
+  var device = filled_device(each(Writes.all), erase_counts)
+  device.run(each(policies))
+  expect device.wear_spread(left_out: [odd_block]) <= 300
+
+  // An even share of the writes would be about 1,600.
+  expect device.erase_counts[odd_block] >= 6_000
+}
+
+test "far more worn and far less worn blocks together don't stop the others being leveled" {
+  var erase_counts = used_wear()
+  erase_counts[30] = 0
+  erase_counts[31] = 2 * prior_wear
+  erase_counts[32] = each(prior_wear, 10 * prior_wear)
+  erase_counts[33] = each(prior_wear / 4, prior_wear)
+  var device = filled_device(each(Writes.all), erase_counts)
+  device.run(each(policies))
+  expect device.wear_spread(left_out: [30, 31, 32, 33]) <= 300
+}
+
+// If the coldest data could keep moving, it would take the whole budget.
+test "data that's much older than the other cold data doesn't keep that parked" {
+  var device = filled_device(each(Writes.all), List.filled(block_count, 0))
+  device.now += 10_000_000
+  for piece in 0..each(20, 50) { device.written_at[piece] += 10_000_000 }
   device.run(each(policies))
   expect device.wear_spread() <= 300
 }
