@@ -96,10 +96,26 @@ pub fn wear_midpoint(erase_counts: [u32], ages: [Ticks?]) -> u32 {
     }
   }
 
-  wear = list_candidates(erase_counts, ages).map(candidate => candidate.erase_count)
-  least_wear = wear.min() else return 0
-  most_wear = wear.max() else return 0
-  u32((Int(least_wear) + most_wear) / 2)
+  var least_wear = u32.max_value(), most_wear = u32(0)
+  for block, age in ages {
+    invariant every other in 0..block {
+      if age_at(ages, other) >= 0 { least_wear <= erase_counts[other] <= most_wear }
+    }
+
+    invariant least_wear == u32.max_value() or any other in 0..block {
+      age_at(ages, other) >= 0 and erase_counts[other] == least_wear
+    }
+
+    invariant most_wear == 0 or any other in 0..block {
+      age_at(ages, other) >= 0 and erase_counts[other] == most_wear
+    }
+
+    if age is none { continue }
+    least_wear = min(least_wear, erase_counts[block])
+    most_wear = max(most_wear, erase_counts[block])
+  }
+
+  if least_wear > most_wear { 0 } else { u32((Int(least_wear) + most_wear) / 2) }
 }
 
 fn list_candidates(erase_counts: [u32], ages: [Ticks?]) -> List<Candidate> {
