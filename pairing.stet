@@ -121,9 +121,13 @@ pub fn wear_midpoint(erase_counts: [u32], ages: [Ticks?]) -> u32 {
 fn list_candidates(erase_counts: [u32], ages: [Ticks?]) -> List<Candidate> {
   require ages.size == erase_counts.size
   claim describes(result, erase_counts, ages)
+  claim is_in_block_order(result)
 
   var candidates = List<Candidate>()
   for block, known_age in ages {
+    invariant is_in_block_order(candidates)
+      and every candidate in candidates { candidate.block < block }
+
     age = known_age else continue
     candidates.push(Candidate { block, erase_count: erase_counts[block], age })
   }
@@ -135,6 +139,9 @@ fn list_candidates(erase_counts: [u32], ages: [Ticks?]) -> List<Candidate> {
 fn coldest_first(take candidates: List<Candidate>) -> List<Candidate> {
   claim is_permutation(result, old candidates)
   claim result.sorted((a, b) => a.age > b.age)
+  claim if is_in_block_order(old candidates) {
+    result.sorted((a, b) => (b.age, a.erase_count, a.block) < (a.age, b.erase_count, b.block))
+  }
 
   candidates.sort_by_int(candidate => candidate.erase_count)
   candidates.sort_by_int(candidate => -candidate.age)
@@ -144,6 +151,9 @@ fn coldest_first(take candidates: List<Candidate>) -> List<Candidate> {
 fn most_worn_first(take candidates: List<Candidate>) -> List<Candidate> {
   claim is_permutation(result, old candidates)
   claim result.sorted((a, b) => a.erase_count > b.erase_count)
+  claim if is_in_block_order(old candidates) {
+    result.sorted((a, b) => (b.erase_count, a.age, a.block) < (a.erase_count, b.age, b.block))
+  }
 
   candidates.sort_by_int(candidate => candidate.age)
   candidates.sort_by_int(candidate => -Int(candidate.erase_count))
@@ -198,7 +208,7 @@ pub spec fn leaves_nothing_useful(
 }
 
 // Of the useful swaps that the ones before it leave possible, none moves colder data than each swap
-// does, or moves the same data to a more worn block.
+// does, moves the same data to a more worn block, or should have won a tie with it.
 pub spec fn is_most_urgent_first(
   erase_counts: [u32],
   ages: [Ticks?],
@@ -222,9 +232,35 @@ spec fn is_most_urgent(
           and not moves(earlier, to) {
         age_at(ages, from) <= age_at(ages, swap.from)
           and (from != swap.from or erase_counts[to] <= erase_counts[swap.to])
+          and wins_source_tie(erase_counts, ages, swap.from, from)
+          and (from != swap.from or wins_target_tie(erase_counts, ages, swap.to, to))
       }
     }
   }
+}
+
+// Of two blocks with equally old data, the less worn one moves first, and then the lower block.
+spec fn wins_source_tie(erase_counts: [u32], ages: [Ticks?], chosen: Int, other: Int) -> Bool {
+  0 <= chosen < erase_counts.size
+    and 0 <= other < erase_counts.size
+    and if age_at(ages, chosen) == age_at(ages, other) {
+      erase_counts[chosen] < erase_counts[other]
+        or (erase_counts[chosen] == erase_counts[other] and chosen <= other)
+    }
+}
+
+// Of two equally worn targets, the one with newer data is used first, and then the lower block.
+spec fn wins_target_tie(erase_counts: [u32], ages: [Ticks?], chosen: Int, other: Int) -> Bool {
+  0 <= chosen < erase_counts.size
+    and 0 <= other < erase_counts.size
+    and if erase_counts[chosen] == erase_counts[other] {
+      age_at(ages, chosen) < age_at(ages, other)
+        or (age_at(ages, chosen) == age_at(ages, other) and chosen <= other)
+    }
+}
+
+spec fn is_in_block_order(candidates: [Candidate]) -> Bool {
+  candidates.sorted((a, b) => a.block < b.block)
 }
 
 // Whether these are the least and the most worn of the blocks that have an age.
