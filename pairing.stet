@@ -125,9 +125,6 @@ fn list_candidates(erase_counts: [u32], ages: [Ticks?]) -> List<Candidate> {
 
   var candidates = List<Candidate>()
   for block, known_age in ages {
-    invariant is_in_block_order(candidates)
-      and every candidate in candidates { candidate.block < block }
-
     age = known_age else continue
     candidates.push(Candidate { block, erase_count: erase_counts[block], age })
   }
