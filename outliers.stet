@@ -16,6 +16,7 @@ type UsualWear { low: Int, high: Int }
 // from the settled outliers.
 pub fn range_midpoint(erase_counts: [u32], ages: [Ticks?]) -> u32 {
   require ages.size == erase_counts.size
+  claim result == pairing.wear_midpoint(erase_counts, without_settled(erase_counts, ages))
 
   // However the range is measured, the least worn block is in its lower half.
   claim every block in 0..ages.size {

@@ -86,11 +86,11 @@ pub fn plan_with_failures(
   require ages.size == erase_counts.size, is_readable.size == erase_counts.size
 
   // A failure is never hidden, and a block that's cooling down can't cause one.
-  claim if names_only_known_blocks(history, erase_counts.size) {
-    succeeds == every block in 0..erase_counts.size {
-      is_readable[block] or not has_rested(history, block, now, policy.cooldown)
-    }
-  }
+  claim succeeds
+    == (names_only_known_blocks(history, erase_counts.size)
+      and every block in 0..erase_counts.size {
+        is_readable[block] or not has_rested(history, block, now, policy.cooldown)
+      })
 
   coldswap.plan(erase_counts, block => {
     if not is_readable[block] { fail Unreadable {} }
