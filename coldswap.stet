@@ -144,8 +144,8 @@ fn plan_from_ages(
 ) -> Plan {
   require ages.size == erase_counts.size, cooling_since.size == erase_counts.size
   spec can_move = movable_ages(ages, cooling_since)
-  spec all_swaps =
-    pairing.pair_up(erase_counts, can_move, limits_for(erase_counts, can_move, policy))
+  spec wear_limits = limits_for(erase_counts, can_move, policy)
+  spec all_swaps = pairing.pair_up(erase_counts, can_move, wear_limits)
   claim result.swaps == all_swaps.first_items(policy.budget)
   claim every block, reason in result.skip_reasons {
     (reason == :over_budget) == (moves(all_swaps, block) and not moves(result.swaps, block))
@@ -154,6 +154,11 @@ fn plan_from_ages(
   claim result.skip_reasons.size == ages.size
   claim every block, reason in result.skip_reasons {
     (reason == :unavailable) == (cooling_since[block] is none and ages[block] is none)
+  }
+
+  claim every block, reason in result.skip_reasons {
+    (reason != :already_worn or erase_counts[block] > wear_limits.max_source_wear)
+      and (reason != :no_partner or erase_counts[block] <= wear_limits.max_source_wear)
   }
 
   movable = movable_ages(ages, cooling_since)

@@ -68,6 +68,14 @@ pub fn plan_with_ages(
     }
   }
 
+  // `plan` works out its own list of movable ages, which is equal to this one.
+  prove every same: [Ticks?] {
+    if same.size == movable.size
+        and every block in 0..movable.size { same[block] == movable[block] } {
+      outliers.range_midpoint(erase_counts, same) == midpoint
+    }
+  }
+
   coldswap.plan(erase_counts, block => ages[block], history, now, policy)
 }
 
