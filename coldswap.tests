@@ -54,6 +54,14 @@ test "a bad block that was never erased doesn't make the others look worn" {
   expect planned.swaps == [Swap { from: 1, to: 2 }]
 }
 
+test "free blocks that were never erased don't make the others look worn" {
+  free_count = each(1, 2, 5, 20)
+  wear = [u32(800), 900] + List.filled(free_count, u32(0))
+  write_ages: List<Ticks> = [500, 1] + List<Ticks>.filled(free_count, 0)
+  planned = plan(wear, block => write_ages[block], [], 0, Policy { cooldown: 0, budget: 1 })
+  expect planned.swaps == [Swap { from: 0, to: 1 }]
+}
+
 test "a block with no age is left alone" {
   planned = plan(erase_counts, block => if block == 1 { none } else { ages[block] }, [], 0, Policy {
     cooldown: 0,

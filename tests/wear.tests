@@ -178,6 +178,24 @@ test "far more worn and far less worn blocks together don't stop the others bein
   expect device.wear_spread(left_out: [30, 31, 32, 33]) <= 300
 }
 
+fn spread_beside_batch(batch_size: Size, batch_wear: u32, writes: Writes, policy: Policy) -> Int {
+  batch = List.filled_by(batch_size, at => 21 + at)
+  var erase_counts = used_wear()
+  for block in batch { erase_counts[block] = batch_wear }
+  var device = filled_device(writes, erase_counts)
+  device.run(policy)
+  device.wear_spread(left_out: batch)
+}
+
+test "a batch of far more worn blocks doesn't stop the others being leveled" {
+  expect spread_beside_batch(each(7, 9, 16), 2 * prior_wear, each(Writes.all), each(policies))
+    <= 300
+}
+
+test "a batch of far less worn blocks doesn't stop the others being leveled" {
+  expect spread_beside_batch(9, 0, :longest_free, each(policies)) <= 300
+}
+
 // If the coldest data could keep moving, it would take the whole budget.
 test "data that's much older than the other cold data doesn't keep that parked" {
   var device = filled_device(each(Writes.all), List.filled(block_count, 0))
