@@ -8,7 +8,7 @@ must be proved
 
 import ./coldswap { Plan, PastSwap, Policy, Ticks, has_rested, names_only_known_blocks }
 import ./outliers
-import ./pairing { Limits, is_most_urgent_first, is_useful, moves }
+import ./pairing { Limits, age_at, is_most_urgent_first, is_useful, moves }
 
 pub fn plan_with_ages(
   erase_counts: [u32],
@@ -53,6 +53,18 @@ pub fn plan_with_ages(
     every block, reason in result.skip_reasons {
       (reason != :already_worn or erase_counts[block] > midpoint)
         and (reason != :no_partner or erase_counts[block] <= midpoint)
+    }
+  }
+
+  // However many blocks are free, and however new they are, they can't make all of the data count
+  // as already worn.
+  claim if succeeds {
+    every block, reason in result.skip_reasons {
+      if reason == :already_worn and age_at(movable, block) > 0 {
+        any other in 0..ages.size {
+          age_at(movable, other) > 0 and erase_counts[other] < erase_counts[block]
+        }
+      }
     }
   }
 

@@ -5,8 +5,7 @@ import random
 
 const block_count = 64
 const bad_blocks = [20, 40]
-const hot_count = 8
-const write_count = 100_000
+const writes_per_block = 1_600
 const ticks_between_plans = 50
 
 // The wear that the device's blocks start from.
@@ -19,35 +18,42 @@ type Writes = in_place | longest_free | least_worn_free
 type Device {
   writes: Writes,
   erase_counts: List<u32>,
-  // The piece of data on each block, or none if it's free or bad. The first few pieces are hot.
-  pieces: List<Int?> = List.filled(block_count, none),
+  bad_blocks: List<Int>,
+  // The piece of data on each block, or none if it's free or bad.
+  pieces: List<Int?> = [],
+  // Only this many pieces are ever rewritten, and they're the first.
+  hot_count: Int = 8,
   // When each piece was last written.
   written_at: List<Ticks> = [],
   free_blocks: List<Int> = [],
   now: Ticks = 0,
 }
 
-// Fills the good blocks, one to a tick. If writes go to free blocks, it leaves six. Otherwise it
-// leaves none, since no plan could wear a free block that the device never writes to.
-fn filled_device(writes: Writes, take erase_counts: List<u32>) -> Device {
-  free_count = if writes is :in_place { 0 } else { 6 }
-  var device = Device { writes, erase_counts }
-  for block in 0..block_count {
-    if bad_blocks.has(block) { continue }
-    if block >= block_count - free_count {
-      device.free_blocks.push(block)
+// Puts data on each good block but the last few, one to a tick.
+fn Device.fill(edit self, free_count: Int) {
+  @pieces = List.filled(@erase_counts.size, none)
+  for block in 0..@erase_counts.size {
+    if @bad_blocks.has(block) { continue }
+    if block >= @erase_counts.size - free_count {
+      @free_blocks.push(block)
     } else {
-      device.pieces[block] = device.written_at.size
-      device.written_at.push(device.now)
-      device.now += 1
+      @pieces[block] = @written_at.size
+      @written_at.push(@now)
+      @now += 1
     }
   }
+}
 
+// If writes go to free blocks, this leaves six. Otherwise it leaves none, since no plan could wear
+// a free block that the device never writes to.
+fn filled_device(writes: Writes, take erase_counts: List<u32>) -> Device {
+  var device = Device { writes, erase_counts, bad_blocks: bad_blocks.list() }
+  device.fill(if writes is :in_place { 0 } else { 6 })
   device
 }
 
 fn Device.age_of(self, block: Int) -> Ticks? {
-  if bad_blocks.has(block) { return none }
+  if @bad_blocks.has(block) { return none }
   piece = @pieces[block] else return 0
   @now - @written_at[piece]
 }
@@ -83,16 +89,17 @@ fn Device.exchange(edit self, swap: Swap) {
 
 // Rewrites a piece of hot data in each tick, and checks that every swap is safe to make.
 fn Device.run(edit self, policy: Policy) {
-  var rng = random.new(1), history = List<PastSwap>(), rests_until = List.filled(block_count, 0)
-  for _ in 0..write_count {
+  var rng = random.new(1), history = List<PastSwap>()
+  var rests_until = List.filled(@erase_counts.size, 0)
+  for _ in 0..writes_per_block * @erase_counts.size {
     @now += 1
-    @rewrite(rng.below(hot_count))
+    @rewrite(rng.below(@hot_count))
     if @now % ticks_between_plans != 0 { continue }
 
     history.retain(past => past.is_cooling_down(@now, policy.cooldown))
     plan = coldswap.plan(@erase_counts, block => @age_of(block), history, @now, policy)
     for swap in plan.swaps {
-      expect @pieces[swap.from] is not none and not bad_blocks.has(swap.to)
+      expect @pieces[swap.from] is not none and not @bad_blocks.has(swap.to)
       expect rests_until[swap.from] <= @now and rests_until[swap.to] <= @now
 
       @exchange(swap)
@@ -106,8 +113,8 @@ fn Device.run(edit self, policy: Policy) {
 // How many more erases the most worn good block has had than the least worn.
 fn Device.wear_spread(self, left_out: [Int] = []) -> Int {
   wear = List
-    .filled_by(block_count, block => block)
-    .filter(block => not bad_blocks.has(block) and not left_out.has(block))
+    .filled_by(@erase_counts.size, block => block)
+    .filter(block => not @bad_blocks.has(block) and not left_out.has(block))
     .map(block => Int(@erase_counts[block]))
     .sorted()
   wear[wear.size - 1] - wear[0]
@@ -203,4 +210,41 @@ test "data that's much older than the other cold data doesn't keep that parked" 
   for piece in 0..each(20, 50) { device.written_at[piece] += 10_000_000 }
   device.run(each(policies))
   expect device.wear_spread() <= 300
+}
+
+// Up to a quarter of the blocks are far less worn than the rest, up to a quarter are far more worn,
+// and up to a quarter are free. Returns the device, and the blocks that are far from the rest.
+fn draw_device(edit rng: random.Rng, size: Size) -> (Device, List<Int>) {
+  var blocks = List.filled_by(size, block => block)
+  rng.shuffle(edit blocks)
+  less_worn = blocks.first_items(rng.below(size / 4 + 1))
+  more_worn = blocks.last_items(rng.below(size / 4 + 1))
+  erase_counts = List.filled_by(size, block => {
+    if less_worn.has(block) { return u32(rng.below(prior_wear / 4)) }
+    u32(
+      prior_wear
+        + if more_worn.has(block) { prior_wear + rng.below(prior_wear) } else { rng.below(100) }
+    )
+  })
+
+  writes = Writes.all[rng.below(Writes.all.size)]
+  var device = Device { writes, erase_counts, bad_blocks: [], hot_count: 1 + rng.below(size / 2) }
+  device.fill(1 + rng.below(size / 4))
+  (device, less_worn + more_worn)
+}
+
+test "blocks that are free or far from the rest don't stop the others being leveled" {
+  var rng = random.new(each(0..40))
+  size = each(6, 16, 48)
+  (drawn, odd_ones) = draw_device(edit rng, size)
+  var device = drawn
+  device.run(Policy {
+    cooldown: rng.below(4 * size),
+    budget: 1 + rng.below(2),
+    min_wear_gap: u32(1 + 49 * rng.below(2)),
+  })
+
+  // No plan could wear a free block that the device never writes to.
+  unused = if device.writes is :in_place { device.free_blocks } else { [] }
+  expect device.wear_spread(left_out: odd_ones + unused) <= 300
 }
