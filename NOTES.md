@@ -3,8 +3,11 @@
 ## Open questions
 - **Which data does the wear rule cover?** SPEC.md says that every swap sends data onto a block that is at least as worn as the one it leaves. A swap exchanges two blocks' data, so that could only hold in both directions if the two were equally worn, which would level nothing. It's read as a rule about the cold data. The newer data that it displaces goes the other way.
 - **Should the coldest data move even if its block is already well worn?** Taken literally, SPEC.md says so, but that defeats its aim. In the demo's simulation, the coldest few blocks' data then hopped between worn blocks and took every swap, while some blocks were never erased. So cold data only leaves a block in the lower half of the range of wear.
-- **Should a block that's far from the rest set the range of wear?** SPEC.md has no such range. With every block counted, one such block put all the others in the same half, and broke rule 6: they ended up to 10,000 erases apart in tests/wear.tests. So an outlier is left out once it holds the data that suits it (see Other rules). The limits in that rule were chosen by simulation. If more than an eighth of the blocks are far from the rest at one end, they still count, and the others may not be leveled until they've caught up.
-- **Should equally worn blocks be swapped?** SPEC.md allows it, but it costs two erases and levels nothing. By default they aren't. The caller can set `min_wear_gap`, which SPEC.md doesn't ask for, to 0 to allow it, or higher to swap less often.
+- **Should a block that's far from the rest set the range of wear?** SPEC.md has no such range. If every block counted, one such block would put all the others in the same half, and break rule 6. So a block is left out once it holds the data that suits it (see Other rules). That rule was chosen by simulation, and one plan can't tell data that will never be rewritten from data that soon will. So two kinds of device may still not be leveled:
+  - One whose cold data is of very different ages, with the newer of it on fewer than half of the blocks, if the budget is 1 and `min_wear_gap` is 1. The older data can then take every swap. On 32 blocks, with 9 that hold such newer data, they ended about 2,300 erases apart, against 7,300 with no swaps. A budget of 2 or a gap of 50 brought that under 200. Should the default gap be larger?
+  - One where about half of the blocks that could be moved are far from the rest at one end. The median then falls among those, and the others may wait until they've caught up.
+- **Should a free block be put to use?** SPEC.md only asks for cold data to be moved, so no swap puts hot data on a free block to wear it. A device that writes in place, and never to its free blocks, leaves them unworn, though its other blocks are leveled. The alternative is a second kind of swap, from a worn block to a free one.
+- **Should equally worn blocks be swapped?** SPEC.md allows it, but it costs two erases and levels nothing. By default they aren't. The caller can set `min_wear_gap`, which SPEC.md doesn't ask for, to 0 to allow it, or higher to swap less often. At 0, even a device that's never written to may be swapped forever.
 - **What does a past swap that's dated after `now` mean?** The caller's clock may have been reset. The safer reading is taken: its blocks are cooling down until a full cooldown after that date, even if the cooldown is 0.
 
 ## Rules that must always hold
@@ -17,5 +20,5 @@
 
 ## Other rules
 - Of two blocks with equally old data, the less worn one is moved first. Of two equally worn targets, the one with newer data is used first. Any tie that's left goes to the lower block number.
-- Outliers are found among the blocks that aren't cooling down or unavailable. Set aside the least and the most worn eighth of those, rounded down. A block is an outlier if it's further from the range of the others than that range is wide, and otherwise it's usual.
-- A far more worn outlier is left out of the range of wear if no usual block holds older data. A far less worn one is left out if its data is at most half as old as that on each of the least worn usual blocks, as a free block's always is.
+- The median wear is that of the blocks that aren't cooling down or unavailable, and whose data's age is above 0. If their number is even, it's the lower of the middle two. The median blocks are those that could be moved and have just that wear.
+- A block that's more worn than the median is left out of the range of wear if no median block holds older data. A less worn one is left out if its data is at most half as old as that on each median block, as a free block's always is. If there's no median, no block is left out.

@@ -43,7 +43,7 @@ pub type SkipReason =
   | over_budget
   // The block is in the upper half of the range of wear, so its data can stay, and no colder data
   // was left to move onto it. The range is that of the blocks that could be moved, apart from
-  // outliers that already hold the data that suits them.
+  // any that already hold the data that suits them.
   | already_worn
   // The block is in the lower half of that range, but no block was left that would level wear by
   // swapping with it.

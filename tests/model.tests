@@ -55,21 +55,27 @@ fn Request.cooling_since(self, block: Int) -> Ticks? {
 
 fn Request.midpoint(self, movable: [Int]) -> Int {
   if movable.is_empty() { return 0 }
-  counted = movable.filter(block => not @is_settled_outlier(movable, block))
+  counted = movable.filter(block => not @is_settled(movable, block))
   by_wear = counted.sorted_by(block => @wear(block))
   (@wear(by_wear[0]) + @wear(by_wear[by_wear.size - 1])) / 2
 }
 
-fn Request.is_settled_outlier(self, movable: [Int], block: Int) -> Bool {
-  by_wear = movable.sorted_by(other => @wear(other))
-  middle = by_wear[movable.size / 8..movable.size - movable.size / 8].map(other => @wear(other))
-  width = middle[middle.size - 1] - middle[0]
-  usual = by_wear.filter(other => middle.any(wear => (@wear(other) - wear).abs() <= width))
-  if usual.has(block) { return false }
-  if @wear(block) > middle[0] { return usual.all(other => @age(other) <= @age(block)) }
+fn Request.is_settled(self, movable: [Int], block: Int) -> Bool {
+  in_use = movable.filter(other => @age(other) > 0)
+  median = in_use
+      .map(other => @wear(other))
+      .filter(wear => {
+        2 * in_use.count(other => @wear(other) <= wear) >= in_use.size
+      })
+      .min()
+    else return false
 
-  least_worn = usual.filter(other => @wear(other) == @wear(usual[0]))
-  least_worn.all(other => 2 * i128(@age(block)) <= @age(other))
+  median_blocks = movable.filter(other => @wear(other) == median)
+  if @wear(block) > median {
+    return median_blocks.all(other => @age(other) <= @age(block))
+  }
+
+  @wear(block) < median and median_blocks.all(other => 2 * i128(@age(block)) <= @age(other))
 }
 
 // Looks at every two blocks to choose each swap.
@@ -167,14 +173,15 @@ test "a plan agrees with the model on a device of 150 blocks" {
   expect_model_plan(draw_request(edit rng, 150, each(5, 1_000)))
 }
 
-test "the drawn requests often have a settled outlier at each end" {
+test "the drawn requests often have a settled block at each end" {
   var rng = random.new(1)
   is_worn = each(false, true)
   requests = List.filled_by(200, _ => draw_request(edit rng, 20, 4))
   expect requests.count(request => {
     movable = request.movable_blocks()
     movable.any(block => {
-      request.is_settled_outlier(movable, block) and (request.wear(block) > 12) == is_worn
+      request.is_settled(movable, block)
+        and if is_worn { request.wear(block) > 15 } else { request.wear(block) < 12 }
     })
   }) >= 10
 }

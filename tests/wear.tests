@@ -26,6 +26,8 @@ type Device {
   // When each piece was last written.
   written_at: List<Ticks> = [],
   free_blocks: List<Int> = [],
+  // The blocks that were free once, and have since been given data.
+  once_free: Set<Int> = Set(),
   now: Ticks = 0,
 }
 
@@ -64,6 +66,7 @@ fn Device.move_to_free_block(edit self, from: Int, to: Int) {
   @erase_counts[from] += 1
   @free_blocks.retain(block => block != to)
   @free_blocks.push(from)
+  @once_free.add(to)
 }
 
 fn Device.rewrite(edit self, piece: Int) {
@@ -244,7 +247,12 @@ test "blocks that are free or far from the rest don't stop the others being leve
     min_wear_gap: u32(1 + 49 * rng.below(2)),
   })
 
-  // No plan could wear a free block that the device never writes to.
-  unused = if device.writes is :in_place { device.free_blocks } else { [] }
+  // A device that writes in place doesn't wear a block for as long as that's free.
+  unused = if device.writes is :in_place {
+    device.free_blocks + device.once_free.keys()
+  } else {
+    []
+  }
+
   expect device.wear_spread(left_out: odd_ones + unused) <= 300
 }
