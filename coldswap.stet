@@ -9,7 +9,7 @@ must be proved
 // `must not panic` would also bind each caller's lookup, so proved.stet claims that instead.
 must only panic explicitly
 
-import ./outliers
+import ./wear_range
 import ./pairing { Limits, moves, share_no_block }
 
 // A point in time or a length of time, in whatever unit the caller counts. It's never negative.
@@ -227,7 +227,7 @@ fn limits_for(erase_counts: [u32], movable: [Ticks?], policy: Policy) -> Limits 
   require movable.size == erase_counts.size
 
   Limits {
-    max_source_wear: outliers.range_midpoint(erase_counts, movable),
+    max_source_wear: wear_range.midpoint(erase_counts, movable),
     min_wear_gap: policy.min_wear_gap,
   }
 }

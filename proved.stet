@@ -7,7 +7,7 @@
 must be proved
 
 import ./coldswap { Plan, PastSwap, Policy, Ticks, has_rested, names_only_known_blocks }
-import ./outliers
+import ./wear_range
 import ./pairing { Limits, age_at, is_most_urgent_first, is_useful, moves }
 
 pub fn plan_with_ages(
@@ -19,7 +19,7 @@ pub fn plan_with_ages(
 ) -> Plan {
   require ages.size == erase_counts.size
   spec movable = ages_of_rested(ages, history, now, policy.cooldown)
-  spec midpoint = outliers.range_midpoint(erase_counts, movable)
+  spec midpoint = wear_range.midpoint(erase_counts, movable)
   spec limits = Limits { max_source_wear: midpoint, min_wear_gap: policy.min_wear_gap }
 
   claim never panics
@@ -84,7 +84,7 @@ pub fn plan_with_ages(
   prove every same: [Ticks?] {
     if same.size == movable.size
         and every block in 0..movable.size { same[block] == movable[block] } {
-      outliers.range_midpoint(erase_counts, same) == midpoint
+      wear_range.midpoint(erase_counts, same) == midpoint
     }
   }
 

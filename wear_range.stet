@@ -1,4 +1,4 @@
-// Finds the blocks that shouldn't count toward the range of wear.
+// Measures the range of wear, without the blocks that shouldn't count toward it.
 //
 // Blocks that are far more worn than the rest would put all of those in the lower half of the
 // range, so the coldest data would hop between them and use up the budget. Blocks that are far less
@@ -11,7 +11,7 @@ import ./pairing { Ticks, age_at }
 
 // Returns the midpoint of the range of wear, which runs over the blocks that have an age, apart
 // from the settled ones.
-pub fn range_midpoint(erase_counts: [u32], ages: [Ticks?]) -> u32 {
+pub fn midpoint(erase_counts: [u32], ages: [Ticks?]) -> u32 {
   require ages.size == erase_counts.size
   claim result == pairing.wear_midpoint(erase_counts, without_settled(erase_counts, ages))
 
