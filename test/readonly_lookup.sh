@@ -1,0 +1,21 @@
+#!/bin/sh
+# Checks that a lookup which reads the caller's state compiles, and one which changes it doesn't.
+set -eu
+mkdir -p tmp
+
+check_lookup() {
+  cat > tmp/misuse.stet <<END
+import coldswap { Policy, Ticks }
+
+fn main() {
+  var ages: List<Ticks> = [500, 1]
+  ages[0] += 1
+  _ = coldswap.plan([10, 900], block => $1, [], 0, Policy { cooldown: 0, budget: 1 })
+}
+END
+  stet check tmp/misuse.stet 2>&1
+}
+
+trap 'rm -f tmp/misuse.stet' EXIT
+check_lookup 'ages[block]'
+check_lookup 'replace(edit ages[block], 0)' | grep capture-edited
