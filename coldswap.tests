@@ -161,3 +161,16 @@ test "the lookup is asked once about each block that could move" with Metadata =
   _ = plan(erase_counts, block => Metadata.age(block), [past(2, 1, 1000)], 1000, policy)
   expect Metadata.age.calls.map(call => call.args.block) == [0, 3, 4]
 }
+
+test "the lookup is asked once about each rested block, whatever the history and the policy" (
+  swaps: List<(Int, Int, Ticks)>,
+  now: Ticks,
+  policy: Policy,
+) with Metadata = FakeMetadata {} {
+  history = swaps.map(((from, to, at)) => past(from.floor_mod(5), to.floor_mod(5), at))
+  planned = plan(erase_counts, block => Metadata.age(block), history, now, policy)
+  rested = List
+    .filled_by(5, block => block)
+    .filter(block => planned.skip_reasons[block] is not some(:cooling_down(_)))
+  expect Metadata.age.calls.map(call => call.args.block).sorted() == rested
+}

@@ -6,7 +6,9 @@
 // coldswap.stet doesn't import this file, so its own `must be proved` doesn't reach these claims.
 must be proved
 
-import ./coldswap { Plan, PastSwap, Policy, Ticks, has_rested, names_only_known_blocks }
+import ./coldswap {
+  Plan, PastSwap, Policy, Ticks, UnknownBlock, has_rested, names_only_known_blocks,
+}
 import ./wear_range
 import ./pairing { Limits, age_at, is_most_urgent_first, is_useful, moves }
 
@@ -91,7 +93,7 @@ pub fn plan_with_ages(
   coldswap.plan(erase_counts, block => ages[block], history, now, policy)
 }
 
-pub data Unreadable {}
+pub data Unreadable { block: Int }
 
 // A generic function is only proved for the types that it's given, so this gives `plan` a lookup
 // that can fail, for any choice of blocks.
@@ -112,8 +114,22 @@ pub fn plan_with_failures(
         is_readable[block] or not has_rested(history, block, now, policy.cooldown)
       })
 
+  // The failure that's passed on is one that the lookup gave.
+  claim if fails Unreadable { block: failed } {
+    0 <= failed < erase_counts.size
+      and not is_readable[failed]
+      and has_rested(history, failed, now, policy.cooldown)
+  }
+
+  claim (fails UnknownBlock) == not names_only_known_blocks(history, erase_counts.size)
+
+  // A lookup that could have failed, but didn't, gives the same plan as one that can't.
+  claim if succeeds {
+    result == plan_with_ages(erase_counts, ages, history, now, policy)
+  }
+
   coldswap.plan(erase_counts, block => {
-    if not is_readable[block] { fail Unreadable {} }
+    if not is_readable[block] { fail Unreadable { block } }
     ages[block]
   }, history, now, policy)
 }
