@@ -78,9 +78,9 @@ pub fn PastSwap.is_cooling_down(self, now: Ticks, cooldown: Ticks) -> Bool {
 // Plans the swaps to make now. It changes nothing, so the caller moves the data, and adds each swap
 // that it made to the history, which can be in any order.
 //
-// `age_of` says how long ago a block's data was written. It should return 0 for a free block, and
-// none for one that must be left alone, such as a bad block. It's asked once about each block that
-// isn't cooling down, and if it fails, so does this call.
+// `age_of` says how long ago a block's data was written, and a swap doesn't count as a write. It
+// should return 0 for a free block, and none for one that must be left alone, such as a bad block.
+// It's asked once about each block that isn't cooling down, and if it fails, so does this call.
 pub fn plan<E>(
   erase_counts: [u32],
   age_of: readonly fn(Int) -> Ticks? fails E,
