@@ -21,12 +21,12 @@ pub type Swap = pairing.Swap
 
 pub type Budget = Int where it >= 0
 
-// A swap that the caller made, and when.
-pub data PastSwap { swap: Swap, at: Ticks }
+// A swap that the caller made, and when. If it took a spare block, that cools down with the other
+// two.
+pub data PastSwap { swap: Swap, at: Ticks, spare: Int? = none }
 
 pub data Policy {
-  // How long both of a swap's blocks rest. They may be moved again once this many ticks have
-  // passed.
+  // How long a swap's blocks rest. They may be moved again once this many ticks have passed.
   cooldown: Ticks,
   // The most swaps that a plan may hold.
   budget: Budget,
@@ -102,7 +102,9 @@ pub fn plan<E>(
   claim if succeeds {
     every past in history {
       if now < past.at + policy.cooldown {
-        not moves(result.swaps, past.swap.from) and not moves(result.swaps, past.swap.to)
+        not moves(result.swaps, past.swap.from)
+          and not moves(result.swaps, past.swap.to)
+          and if past.spare is some(spare) { not moves(result.swaps, spare) }
       }
     }
   }
@@ -204,7 +206,8 @@ fn find_cooling(
   for past in history {
     invariant cooling_since.size == block_count
 
-    for block in [past.swap.from, past.swap.to] {
+    // A swap with no spare names its target twice, which changes nothing.
+    for block in [past.swap.from, past.swap.to, past.spare else past.swap.to] {
       edit since = cooling_since.get(block) else fail UnknownBlock { block }
       if past.is_cooling_down(now, cooldown) { since = max(past.at, since else past.at) }
     }
@@ -245,11 +248,15 @@ fn reason_for_rank(rank: Int, budget: Budget) -> SkipReason? {
 
 pub spec fn names_only_known_blocks(history: [PastSwap], block_count: Int) -> Bool {
   every past in history {
-    0 <= past.swap.from < block_count and 0 <= past.swap.to < block_count
+    0 <= past.swap.from < block_count
+      and 0 <= past.swap.to < block_count
+      and if past.spare is some(spare) { 0 <= spare < block_count }
   }
 }
 
-spec fn PastSwap.moved(self, block: Int) -> Bool { @swap.from == block or @swap.to == block }
+spec fn PastSwap.moved(self, block: Int) -> Bool {
+  @swap.from == block or @swap.to == block or @spare == block
+}
 
 // Whether a whole cooldown has passed since each of the block's swaps.
 pub spec fn has_rested(history: [PastSwap], block: Int, now: Int, cooldown: Int) -> Bool {

@@ -144,6 +144,22 @@ test "a history that names an unknown block is refused, however old the swap is"
   expect plan_after([past(1, unknown, 0)], 1000) fails UnknownBlock { block: unknown }
 }
 
+test "a recent swap's spare rests with its other two blocks, and no longer" {
+  history = [PastSwap { ..past(2, 1, 1000), spare: 3 }]
+  expect plan_after(history, each(1000, 1099)) == Plan {
+    swaps: [Swap { from: 0, to: 4 }],
+    skip_reasons: [none, :cooling_down(1000), :cooling_down(1000), :cooling_down(1000), none],
+  }
+
+  expect plan_after(history, 1100) == plan_after([], 1100)
+}
+
+test "a history that names an unknown spare is refused, however old the swap is" {
+  unknown = each(-1, 5)
+  history = [PastSwap { ..past(2, 1, each(0, 1000)), spare: unknown }]
+  expect plan_after(history, 1000) fails UnknownBlock { block: unknown }
+}
+
 expect "{UnknownBlock { block: 5 }}" == "the swap history names block 5, which has no erase count"
 
 port Metadata {

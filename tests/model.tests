@@ -44,12 +44,16 @@ fn is_in(swaps: [Swap], block: Int) -> Bool {
   swaps.any(swap => swap.from == block or swap.to == block)
 }
 
+fn blocks_of(past: PastSwap) -> List<Int> {
+  [some(past.swap.from), past.swap.to, past.spare].filter_map(block => block)
+}
+
 fn Request.wear(self, block: Int) -> Int { @erase_counts[block] }
 
 fn Request.age(self, block: Int) -> Int { @ages[block] else panic("a movable block has an age") }
 
 fn Request.cooling_since(self, block: Int) -> Ticks? {
-  latest = try @history.filter(past => is_in([past.swap], block)).map(past => past.at).max()
+  latest = try @history.filter(past => blocks_of(past).has(block)).map(past => past.at).max()
   if i128(latest) + @policy.cooldown > @now { latest } else { none }
 }
 
@@ -102,7 +106,7 @@ fn Request.choose_swaps(self, movable: [Int], midpoint: Int, budget: Int) -> Lis
 }
 
 fn expect_model_plan(request: Request) {
-  named = request.history.flat_map(past => [past.swap.from, past.swap.to].list())
+  named = request.history.flat_map(blocks_of)
   if named.first_where(block => not (0 <= block < request.ages.size)) is some(block) {
     expect request.plan() fails UnknownBlock { block }
   } else {
@@ -129,6 +133,7 @@ test "a plan agrees with the model on any request" (
       to: past.swap.to.floor_mod(blocks.size),
     },
     at: past.at,
+    spare: past.spare.map(spare => spare.floor_mod(blocks.size)),
   })
 
   expect_model_plan(Request { ..request, history: known_history })
@@ -148,6 +153,7 @@ fn draw_request(edit rng: random.Rng, block_count: Size, spread: Int) -> Request
   history = List.filled_by(rng.below(block_count / 2 + 1), _ => PastSwap {
     swap: Swap { from: rng.below(block_count), to: rng.below(block_count) },
     at: rng.below(10),
+    spare: if rng.below(3) == 0 { some(rng.below(block_count)) } else { none },
   })
 
   policy = Policy {
