@@ -9,6 +9,8 @@ must be proved
 // `must not panic` would also bind each caller's lookup, so proved.stet claims that instead.
 must only panic explicitly
 
+import ./spares
+import ./steps
 import ./wear_range
 import ./pairing { Limits, moves, share_no_block }
 
@@ -19,11 +21,24 @@ pub type Ticks = pairing.Ticks
 // newer data on `to` goes to `from`.
 pub type Swap = pairing.Swap
 
+// A swap that keeps all data on the device throughout. The cold data on `from` goes to the worn
+// block `to`, and `from` ends up free. If `to` holds data, that goes to the free block `spare`, and
+// stays there. `steps()` says how.
+pub type SteppedSwap = steps.SteppedSwap
+
+// `copy_block(from, to)` or `erase_block(block)`.
+pub type Step = steps.Step
+
 pub type Budget = Int where it >= 0
 
 // A swap that the caller made, and when. If it took a spare block, that cools down with the other
 // two.
 pub data PastSwap { swap: Swap, at: Ticks, spare: Int? = none }
+
+// The record of a swap whose steps were finished at this time, with its spare.
+pub fn PastSwap.of(swap: SteppedSwap, at: Ticks) -> PastSwap {
+  PastSwap { swap: Swap { from: swap.from, to: swap.to }, at, spare: swap.spare }
+}
 
 pub data Policy {
   // How long a swap's blocks rest. They may be moved again once this many ticks have passed.
@@ -39,7 +54,7 @@ pub type SkipReason =
   | cooling_down(Ticks)
   // The lookup gave no age for the block.
   | unavailable
-  // With a large enough budget, the block would have been swapped.
+  // With a large enough budget, the block would have been swapped, or used as a spare.
   | over_budget
   // The block is in the upper half of the range of wear, so its data can stay, and no colder data
   // was left to move onto it. The range is that of the blocks that could be moved, apart from
@@ -48,6 +63,9 @@ pub type SkipReason =
   // The block is in the lower half of that range, but no block was left that would level wear by
   // swapping with it.
   | no_partner
+  // `plan` would swap the block on a large enough budget, but no usable free block is left for that
+  // swap. Only `plan_in_steps` gives this reason.
+  | no_free_block
 
 pub data Plan {
   // The most urgent swap is first. No two share a block, so they can be made in any order.
@@ -55,6 +73,17 @@ pub data Plan {
   // Why each block was left alone, by block number. It's none for a block that's in a swap.
   skip_reasons: List<SkipReason?>,
 }
+
+pub data SteppedPlan {
+  // The most urgent swap is first. No two share a block, so they can be made in any order.
+  swaps: List<SteppedSwap>,
+  // Why each block was left alone, by block number. It's none for a block that's in a swap, even as
+  // a spare.
+  skip_reasons: List<SkipReason?>,
+}
+
+// How many erases all of the plan's steps cost.
+pub fn SteppedPlan.erases(self) -> Int { @swaps.sum(swap => swap.erases()) }
 
 // The history names a block that has no erase count. Ignoring that could move a block too soon,
 // since the history may number the blocks some other way.
@@ -64,6 +93,21 @@ UnknownBlock is Shown {
   fn text(self) -> Text {
     "the swap history names block {@block}, which has no erase count"
   }
+}
+
+// A block that's listed as free has no erase count.
+pub data UnknownFreeBlock { block: Int }
+
+UnknownFreeBlock is Shown {
+  fn text(self) -> Text { "block {@block} is listed as free, but has no erase count" }
+}
+
+// The lookup gave an age above 0 for a block that's listed as free. A copy onto it would destroy
+// that data.
+pub data FreeBlockHoldsData { block: Int }
+
+FreeBlockHoldsData is Shown {
+  fn text(self) -> Text { "block {@block} is listed as free, but holds data" }
 }
 
 // Whether this swap still keeps its blocks from moving, as one that's dated after `now` always
@@ -129,13 +173,73 @@ pub fn plan<E>(
   claim if succeeds and result.skip_reasons.has(:over_budget) { result.swaps.size == policy.budget }
 
   cooling_since = find_cooling(erase_counts.size, history, now, policy.cooldown)
+  ages = look_up_ages(age_of, cooling_since)
+  plan_from_ages(erase_counts, ages, cooling_since, policy)
+}
 
-  // A lookup may cost a read from the device, so only blocks that could move are asked about.
-  ages = List.filled_by(erase_counts.size, block => {
+// Plans swaps whose steps lose no data, wherever a power cut stops them. They're the first swaps
+// that `plan` would give on an unlimited budget, and each takes one free block, so they stop at the
+// budget or when no usable one is left. The caller runs each swap's steps, and then adds
+// `PastSwap.of(swap, now)` to the history.
+//
+// `free_blocks` lists the blocks that are free and erased, in any order, and may repeat them. Any
+// other block is taken to hold data, even if its age is 0. The rest is as for `plan`.
+pub fn plan_in_steps<E>(
+  erase_counts: [u32],
+  age_of: readonly fn(Int) -> Ticks? fails E,
+  free_blocks: [Int],
+  history: [PastSwap],
+  now: Ticks,
+  policy: Policy,
+) -> SteppedPlan fails UnknownBlock | UnknownFreeBlock | FreeBlockHoldsData | E {
+  cooling_since = find_cooling(erase_counts.size, history, now, policy.cooldown)
+  ages = look_up_ages(age_of, cooling_since)
+  is_usable = find_usable(free_blocks, ages)
+  unlimited = Policy { ..policy, budget: Int.max_value() }
+  wanted = plan_from_ages(erase_counts, ages, cooling_since, unlimited)
+  swaps = spares.assign(wanted.swaps, erase_counts, is_usable)
+  fit_to_budget(swaps, wanted.skip_reasons, policy.budget)
+}
+
+// A lookup may cost a read from the device, so only blocks that could move are asked about.
+fn look_up_ages<E>(
+  age_of: readonly fn(Int) -> Ticks? fails E,
+  cooling_since: [Ticks?],
+) -> List<Ticks?> fails E {
+  List.filled_by(cooling_since.size, block => {
     if cooling_since[block] is none { age_of(block) } else { none }
   })
+}
 
-  plan_from_ages(erase_counts, ages, cooling_since, policy)
+// Says whether each block is listed as free and has an age, which one that's cooling down doesn't.
+fn find_usable(free_blocks: [Int], ages: [Ticks?]) -> List<Bool> {
+  var is_usable = List.filled(ages.size, false)
+  for block in free_blocks {
+    known_age = ages.get(block) else fail UnknownFreeBlock { block }
+    age = known_age else continue
+    if age > 0 { fail FreeBlockHoldsData { block } }
+    is_usable[block] = true
+  }
+
+  is_usable
+}
+
+// Takes all of the swaps that have a free block, and `plan`'s reasons on an unlimited budget.
+fn fit_to_budget(
+  take swaps: List<SteppedSwap>,
+  plain_reasons: [SkipReason?],
+  budget: Budget,
+) -> SteppedPlan {
+  var skip_reasons = plain_reasons.map(reason => some(reason else SkipReason.no_free_block))
+  for rank, swap in swaps {
+    reason = reason_for_rank(rank, budget)
+    skip_reasons[swap.from] = reason
+    skip_reasons[swap.to] = reason
+    if swap.spare is some(spare) { skip_reasons[spare] = reason }
+  }
+
+  swaps.truncate(budget)
+  SteppedPlan { swaps, skip_reasons }
 }
 
 fn plan_from_ages(

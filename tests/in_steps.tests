@@ -1,0 +1,180 @@
+// Examples of `plan_in_steps`, as a caller sees it.
+import coldswap {
+  FreeBlockHoldsData, PastSwap, Plan, Policy, SkipReason, SteppedPlan, SteppedSwap, Swap, Ticks,
+  UnknownBlock, UnknownFreeBlock,
+}
+
+// Blocks 0 and 2 hold cold data, block 1 is worn and holds hot data, and blocks 3 and 4 are free.
+data Request {
+  erase_counts: List<u32> = [10, 900, 20, 800, 30],
+  ages: List<Ticks?> = [500, 5, 400, 0, 0],
+  free_blocks: List<Int> = [3, 4],
+  history: List<PastSwap> = [],
+  now: Ticks = 1_000,
+  policy: Policy = Policy { cooldown: 100, budget: 10 },
+}
+
+fn Request.plan(self) -> SteppedPlan {
+  coldswap.plan_in_steps(
+    @erase_counts,
+    block => @ages[block],
+    @free_blocks,
+    @history,
+    @now,
+    @policy,
+  )
+}
+
+fn Request.plain_plan(self) -> Plan {
+  coldswap.plan(@erase_counts, block => @ages[block], @history, @now, @policy)
+}
+
+const with_spare = SteppedSwap { from: 0, to: 1, spare: 4 }
+const onto_free = SteppedSwap { from: 2, to: 3, spare: none }
+
+test "a swap takes its target if that's free, and a spare if it isn't" {
+  plan = Request {}.plan()
+  expect plan
+    == SteppedPlan { swaps: [with_spare, onto_free], skip_reasons: [none, none, none, none, none] }
+  expect plan.swaps[0].steps()
+    == [:copy_block(1, 4), :erase_block(1), :copy_block(0, 1), :erase_block(0)]
+  expect plan.swaps[1].steps() == [:copy_block(2, 3), :erase_block(2)]
+  expect plan.erases() == 3
+}
+
+test "the budget counts swaps, and not erases" {
+  plan = Request { policy: Policy { cooldown: 100, budget: 1 } }.plan()
+  expect plan.swaps == [with_spare] and plan.erases() == 2
+  expect plan.skip_reasons == [none, none, :over_budget, :over_budget, none]
+}
+
+test "a block that a larger budget would have used as a spare is over budget" {
+  plan = Request { policy: Policy { cooldown: 100, budget: 0 } }.plan()
+  expect plan.swaps == [] and plan.erases() == 0
+  expect plan.skip_reasons == List<SkipReason?>.filled(5, :over_budget)
+}
+
+test "a plan stops when the free blocks are all taken, even with budget left" {
+  expect Request { free_blocks: [3] }.plan() == SteppedPlan {
+    swaps: [SteppedSwap { from: 0, to: 1, spare: 3 }],
+    skip_reasons: [none, none, :no_free_block, none, :no_partner],
+  }
+}
+
+test "with no free block there are no swaps, and no budget would help" {
+  policy = Policy { cooldown: 100, budget: each(0, 10) }
+  expect Request { free_blocks: [], policy }.plan() == SteppedPlan {
+    swaps: [],
+    skip_reasons: [:no_free_block, :no_free_block, :no_free_block, :no_free_block, :no_partner],
+  }
+}
+
+test "a target that isn't listed holds data, even if its age is 0" {
+  request = Request { ages: [500, 0, 400, 0, 0], free_blocks: [4] }
+  expect request.plan().swaps == [with_spare]
+}
+
+test "a tie for the spare goes to the higher block, however the blocks are listed" {
+  request = Request { erase_counts: [10, 900, 20, 50, 50], free_blocks: [4, 3, 4] }
+  expect request.plan().swaps == [with_spare, onto_free]
+}
+
+fn after_first_swap(now: Ticks, take ages: List<Ticks?>) -> Request {
+  Request {
+    erase_counts: [11, 901, 20, 800, 30],
+    ages,
+    free_blocks: [0, 3],
+    history: [PastSwap.of(with_spare, 1_000)],
+    now,
+  }
+}
+
+test "both ways of planning rest all three blocks of a recorded swap" {
+  request = after_first_swap(1_099, [0, 599, 499, 0, 104])
+  cooling = SkipReason.cooling_down(1_000)
+  skip_reasons: List<SkipReason?> = [cooling, cooling, none, none, cooling]
+  expect request.plan() == SteppedPlan { swaps: [onto_free], skip_reasons }
+  expect request.plain_plan() == Plan { swaps: [Swap { from: 2, to: 3 }], skip_reasons }
+  expect request.history[0].is_cooling_down(1_099, 100)
+}
+
+test "all three blocks may be used once the cooldown is over" {
+  request = after_first_swap(1_100, [0, 600, 500, 0, 105])
+  skip_reasons: List<SkipReason?> = [:no_partner, :already_worn, none, none, :no_partner]
+  expect request.plan() == SteppedPlan { swaps: [onto_free], skip_reasons }
+  expect request.plain_plan() == Plan { swaps: [Swap { from: 2, to: 3 }], skip_reasons }
+  expect not request.history[0].is_cooling_down(1_100, 100)
+}
+
+test "a free block that's unavailable isn't used" {
+  expect Request { ages: [500, 5, 400, none, none] }.plan() == SteppedPlan {
+    swaps: [],
+    skip_reasons: [:no_free_block, :no_free_block, :no_partner, :unavailable, :unavailable],
+  }
+}
+
+test "a listed block that's cooling down isn't used, and isn't checked for data" {
+  history = [PastSwap { swap: Swap { from: 4, to: 2 }, at: 950 }].list()
+  request = Request { ages: [500, 5, 400, 0, each(0, 7)], history }
+  expect request.plan().swaps == [SteppedSwap { from: 0, to: 1, spare: 3 }]
+}
+
+test "a listed block that has no erase count is refused" {
+  unknown = each(5, -1)
+  expect Request { free_blocks: [3, unknown] }.plan() fails UnknownFreeBlock { block: unknown }
+  expect "{UnknownFreeBlock { block: 5 }}" == "block 5 is listed as free, but has no erase count"
+}
+
+test "a listed block that holds data is refused, whatever the budget" {
+  policy = Policy { cooldown: 100, budget: each(0, 10) }
+  request = Request { ages: [500, each(1, 5), 400, 0, 0], free_blocks: [3, 1], policy }
+  expect request.plan() fails FreeBlockHoldsData { block: 1 }
+  expect "{FreeBlockHoldsData { block: 1 }}" == "block 1 is listed as free, but holds data"
+}
+
+test "a history that names an unknown block is refused" {
+  history = [PastSwap.of(SteppedSwap { from: 0, to: 1, spare: 5 }, 0)].list()
+  expect Request { history }.plan() fails UnknownBlock { block: 5 }
+}
+
+data Unreadable { block: Int }
+
+test "a lookup's failure reaches the caller" {
+  expect coldswap.plan_in_steps(
+    [10, 900],
+    block => {
+      if block == 1 { fail Unreadable { block } }
+      some(500)
+    },
+    [1],
+    [],
+    0,
+    Policy { cooldown: 0, budget: 1 },
+  ) fails Unreadable { block: 1 }
+}
+
+port Metadata {
+  age(block: Int) readonly -> Ticks
+}
+
+type FakeMetadata {}
+
+FakeMetadata is Metadata {
+  fn age(self, block: Int) -> Ticks {
+    if block == 2 { 499 } else { 0 }
+  }
+}
+
+test "the lookup is asked once about each rested block, listed or not"
+    with Metadata = FakeMetadata {} {
+  history = [PastSwap.of(with_spare, 1_000)]
+  _ = coldswap.plan_in_steps(
+    [11, 901, 20, 800, 30],
+    block => Metadata.age(block),
+    [3, 0, 3],
+    history,
+    1_099,
+    Policy { cooldown: 100, budget: 10 },
+  )
+  expect Metadata.age.calls.map(call => call.args.block) == [2, 3]
+}
