@@ -1,6 +1,9 @@
 // Compares whole plans with a slow model, which is written from README.md and NOTES.md and shares
 // no code with the package.
-import coldswap { PastSwap, Plan, Policy, SkipReason, Swap, Ticks, UnknownBlock }
+import coldswap {
+  FreeBlockHoldsData, PastSwap, Plan, Policy, SkipReason, SteppedPlan, SteppedSwap, Swap, Ticks,
+  UnknownBlock, UnknownFreeBlock,
+}
 import random
 
 // All that `plan` is given.
@@ -199,4 +202,131 @@ test "the drawn requests often reach several swaps, and each reason" {
 
   reason = each(SkipReason.cooling_down(8), :unavailable, :over_budget, :already_worn, :no_partner)
   expect plans.count(plan => plan.skip_reasons.has(reason)) >= 20
+}
+
+fn Request.plan_in_steps(self, free: [Int]) -> SteppedPlan {
+  coldswap.plan_in_steps(@erase_counts, block => @ages[block], free, @history, @now, @policy)
+}
+
+fn Request.model_plan_in_steps(self, free: [Int]) -> SteppedPlan {
+  plain = @model_plan()
+  wanted =
+    Request { ..self, policy: Policy { ..@policy, budget: Int.max_value() } }.model_plan().swaps
+  swaps = @take_free_blocks(wanted, free, @policy.budget)
+  unlimited_swaps = @take_free_blocks(wanted, free, Int.max_value())
+
+  skip_reasons: List<SkipReason?> = List.filled_by(@ages.size, block => {
+    if is_used(swaps, block) { return none }
+    if is_used(unlimited_swaps, block) { return some(SkipReason.over_budget) }
+    if is_in(wanted, block) { return some(SkipReason.no_free_block) }
+    plain.skip_reasons[block]
+  })
+
+  SteppedPlan { swaps, skip_reasons }
+}
+
+fn is_used(swaps: [SteppedSwap], block: Int) -> Bool {
+  swaps.any(swap => swap.from == block or swap.to == block or swap.spare == block)
+}
+
+// Looks at every block to choose each spare.
+fn Request.take_free_blocks(self, wanted: [Swap], free: [Int], budget: Int) -> List<SteppedSwap> {
+  var swaps = List<SteppedSwap>()
+  for swap in wanted.first_items(budget) {
+    left = @movable_blocks().filter(block => free.has(block) and not is_used(swaps, block))
+    spare = left.min_by(block => (@wear(block), -block)) else break
+    expect not is_used(swaps, swap.from) and not is_used(swaps, swap.to)
+    swaps.push(SteppedSwap {
+      from: swap.from,
+      to: swap.to,
+      spare: if free.has(swap.to) { none } else { some(spare) },
+    })
+  }
+
+  swaps
+}
+
+fn Request.has_block(self, block: Int) -> Bool { 0 <= block < @ages.size }
+
+fn Request.is_seen_to_hold_data(self, block: Int) -> Bool {
+  @movable_blocks().has(block) and @age(block) > 0
+}
+
+// If several failures apply, any of them will do.
+fn expect_model_plan_in_steps(request: Request, free: [Int]) {
+  named = request.history.flat_map(blocks_of)
+  plan = request.plan_in_steps(free) catch e {
+    expect match e {
+      UnknownBlock(f) => named.has(f.block) and not request.has_block(f.block)
+      UnknownFreeBlock(f) => free.has(f.block) and not request.has_block(f.block)
+      FreeBlockHoldsData(f) => free.has(f.block) and request.is_seen_to_hold_data(f.block)
+    }
+
+    return
+  }
+
+  expect (named + free).all(block => request.has_block(block))
+  expect not free.any(block => request.is_seen_to_hold_data(block))
+  expect plan == request.model_plan_in_steps(free)
+  expect plan.erases()
+    == plan.swaps.flat_map(swap => swap.steps()).count(step => step is :erase_block(_))
+}
+
+test "a plan in steps agrees with the model on any request" (
+  blocks: List<(u32, Ticks?)>,
+  free: List<Int>,
+  history: List<PastSwap>,
+  now: Ticks,
+  policy: Policy,
+) {
+  erase_counts = blocks.map(((erase_count, _)) => erase_count)
+  ages = blocks.map(((_, age)) => age)
+  request = Request { erase_counts, ages, history, now, policy }
+  expect_model_plan_in_steps(request, free)
+
+  // Most drawn histories and lists are refused, so it's also tried with ones that aren't.
+  var known = Request { ..request, history: [] }
+  expect_model_plan_in_steps(known, free)
+  if blocks.is_empty() { return }
+  known_free = free.map(block => block.floor_mod(blocks.size))
+  expect_model_plan_in_steps(known, known_free)
+  for block in known_free { known.ages[block] = 0 }
+  expect_model_plan_in_steps(known, known_free)
+}
+
+// Lists some blocks as free, with repeats, and gives those that have an age the age of 0.
+fn Request.draw_free_blocks(edit self, edit rng: random.Rng) -> List<Int> {
+  free = List.filled_by(rng.below(@ages.size / 2 + 1), _ => rng.below(@ages.size))
+  for block in free {
+    if @ages[block] is not none { @ages[block] = 0 }
+  }
+
+  free
+}
+
+test "a plan in steps agrees with the model on small devices, where many blocks tie" (seed: Int) {
+  var rng = random.new(seed)
+  for block_count in 0..=20 {
+    for spread in [2, 4, 20] {
+      var request = draw_request(edit rng, block_count, spread)
+      free = request.draw_free_blocks(edit rng)
+      expect_model_plan_in_steps(request, free)
+    }
+  }
+}
+
+test "the drawn requests often reach both kinds of swap in one plan, and run out of free blocks" {
+  var rng = random.new(1)
+  plans = List.filled_by(200, _ => {
+    var request = draw_request(edit rng, 20, 4)
+    free = request.draw_free_blocks(edit rng)
+    request.plan_in_steps(free)
+  })
+
+  expect plans.count(plan => {
+    plan.swaps.any(swap => swap.spare is none) and plan.swaps.any(swap => swap.spare is not none)
+  }) >= 20
+
+  reason = each(SkipReason.over_budget, :no_free_block)
+  expect plans.count(plan => not plan.swaps.is_empty() and plan.skip_reasons.has(reason)) >= 10
 }
