@@ -1,5 +1,5 @@
-// Plans for a device of a million blocks, checks SPEC.md's rules on the result, and prints the
-// time.
+// Plans in both ways for a device of a million blocks, checks SPEC.md's rules on the results, and
+// prints the times.
 import coldswap { PastSwap, Policy, Swap, Ticks }
 import random
 
@@ -20,12 +20,7 @@ fn main() -> u8 {
   plan = coldswap.plan(erase_counts, block => ages[block], history, now, policy)
   Console.print("planned {plan.swaps.size} swaps in {Clock.monotonic() - start}")
 
-  var is_off_limits = List.filled(block_count, false)
-  for past in history.filter(past => past.at + policy.cooldown > now) {
-    is_off_limits[past.swap.from] = true
-    is_off_limits[past.swap.to] = true
-  }
-
+  var is_off_limits = find_resting(history, policy)
   for swap in plan.swaps {
     if is_off_limits[swap.from] or is_off_limits[swap.to] {
       return failure("a block moved too soon or twice")
@@ -45,7 +40,67 @@ fn main() -> u8 {
     return failure("the reasons don't match the swaps")
   }
 
+  check_plan_in_steps(erase_counts, ages, history, policy)
+}
+
+// Every eighth block is free, which is too few for the budget.
+fn check_plan_in_steps(
+  erase_counts: [u32],
+  ages: [Ticks],
+  history: [PastSwap],
+  policy: Policy,
+) -> u8 {
+  free_blocks = List.filled_by(block_count / 8, at => 8 * at)
+  start = Clock.monotonic()
+  plan = coldswap.plan_in_steps(
+    erase_counts,
+    block => if block % 8 == 0 { 0 } else { ages[block] },
+    free_blocks,
+    history,
+    now,
+    policy,
+  )
+  Console.print("planned {plan.swaps.size} swaps in steps in {Clock.monotonic() - start}")
+
+  var is_off_limits = find_resting(history, policy)
+  if plan.swaps.size != free_blocks.count(block => not is_off_limits[block]) {
+    return failure("the swaps don't match the free blocks")
+  }
+
+  var is_erased = List.filled_by(block_count, block => block % 8 == 0)
+  for swap in plan.swaps {
+    for step in swap.steps() {
+      match step {
+        :copy_block(from, to) => {
+          if is_off_limits[from] or is_off_limits[to] {
+            return failure("a block moved too soon or twice")
+          }
+
+          if not is_erased[to] { return failure("a copy destroyed data") }
+          is_erased[to] = false
+        }
+        :erase_block(block) => is_erased[block] = true
+      }
+    }
+
+    for block in [swap.from, swap.to, swap.spare else swap.to] { is_off_limits[block] = true }
+  }
+
+  if is_erased.count(erased => erased) != free_blocks.size {
+    return failure("the free blocks changed in number")
+  }
+
   0
+}
+
+fn find_resting(history: [PastSwap], policy: Policy) -> List<Bool> {
+  var is_resting = List.filled(block_count, false)
+  for past in history.filter(past => past.at + policy.cooldown > now) {
+    is_resting[past.swap.from] = true
+    is_resting[past.swap.to] = true
+  }
+
+  is_resting
 }
 
 fn failure(problem: Str) -> u8 {
