@@ -10,7 +10,7 @@ must be proved
 must only panic explicitly
 
 import ./spares
-import ./steps
+import ./steps { are_disjoint, are_on_device, involves }
 import ./wear_range
 import ./pairing { Limits, moves, share_no_block }
 
@@ -171,6 +171,7 @@ pub fn plan<E>(
   }
 
   claim if succeeds and result.skip_reasons.has(:over_budget) { result.swaps.size == policy.budget }
+  claim if succeeds { not result.skip_reasons.has(:no_free_block) }
 
   cooling_since = find_cooling(erase_counts.size, history, now, policy.cooldown)
   ages = look_up_ages(age_of, cooling_since)
@@ -192,9 +193,63 @@ pub fn plan_in_steps<E>(
   now: Ticks,
   policy: Policy,
 ) -> SteppedPlan fails UnknownBlock | UnknownFreeBlock | FreeBlockHoldsData | E {
+  // These hold whatever the lookup answers. proved.stet has the claims that depend on the ages.
+  claim if succeeds {
+    are_disjoint(result.swaps) and are_on_device(result.swaps, erase_counts.size)
+  }
+
+  claim if succeeds { result.swaps.size <= policy.budget }
+  claim if succeeds {
+    every swap in result.swaps {
+      erase_counts[swap.to] >= erase_counts[swap.from] + policy.min_wear_gap
+    }
+  }
+
+  claim if succeeds {
+    every block in 0..erase_counts.size {
+      if involves(result.swaps, block) { has_rested(history, block, now, policy.cooldown) }
+    }
+  }
+
+  // Each swap has just one block that's listed as free, and it's the first that's copied onto.
+  claim if succeeds {
+    every swap in result.swaps {
+      not free_blocks.has(swap.from)
+        and free_blocks.has(swap.to) == (swap.spare is none)
+        and if swap.spare is some(spare) { free_blocks.has(spare) }
+    }
+  }
+
+  claim if succeeds {
+    result.skip_reasons.size == erase_counts.size and every block, reason in result.skip_reasons {
+      (reason is none) == involves(result.swaps, block)
+    }
+  }
+
   cooling_since = find_cooling(erase_counts.size, history, now, policy.cooldown)
   ages = look_up_ages(age_of, cooling_since)
   is_usable = find_usable(free_blocks, ages)
+  plan_steps_from_ages(erase_counts, ages, cooling_since, is_usable, policy)
+}
+
+fn plan_steps_from_ages(
+  erase_counts: [u32],
+  ages: [Ticks?],
+  cooling_since: [Ticks?],
+  is_usable: [Bool],
+  policy: Policy,
+) -> SteppedPlan {
+  require ages.size == erase_counts.size, cooling_since.size == erase_counts.size
+  require is_usable.size == erase_counts.size
+  proved require every block in 0..ages.size {
+    if is_usable[block] { ages[block] == 0 and cooling_since[block] is none }
+  }
+
+  claim spares.each_takes_its_block(result.swaps, erase_counts, is_usable)
+  claim every swap in result.swaps {
+    pairing.age_at(ages, swap.from) > 0 and pairing.age_at(ages, swap.to) >= 0
+  }
+
   unlimited = Policy { ..policy, budget: Int.max_value() }
   wanted = plan_from_ages(erase_counts, ages, cooling_since, unlimited)
   swaps = spares.assign(wanted.swaps, erase_counts, is_usable)
@@ -206,6 +261,11 @@ fn look_up_ages<E>(
   age_of: readonly fn(Int) -> Ticks? fails E,
   cooling_since: [Ticks?],
 ) -> List<Ticks?> fails E {
+  claim if succeeds { result.size == cooling_since.size }
+  claim if succeeds {
+    every block, age in result { cooling_since[block] is none or age is none }
+  }
+
   List.filled_by(cooling_since.size, block => {
     if cooling_since[block] is none { age_of(block) } else { none }
   })
@@ -213,6 +273,16 @@ fn look_up_ages<E>(
 
 // Says whether each block is listed as free and has an age, which one that's cooling down doesn't.
 fn find_usable(free_blocks: [Int], ages: [Ticks?]) -> List<Bool> {
+  claim succeeds
+    == every block in free_blocks { 0 <= block < ages.size and pairing.age_at(ages, block) <= 0 }
+
+  claim if succeeds { result.size == ages.size }
+  claim if succeeds {
+    every block in 0..ages.size {
+      result[block] == (free_blocks.has(block) and ages[block] == 0)
+    }
+  }
+
   var is_usable = List.filled(ages.size, false)
   for block in free_blocks {
     known_age = ages.get(block) else fail UnknownFreeBlock { block }
@@ -230,8 +300,33 @@ fn fit_to_budget(
   plain_reasons: [SkipReason?],
   budget: Budget,
 ) -> SteppedPlan {
+  proved require are_disjoint(swaps) and are_on_device(swaps, plain_reasons.size)
+  claim result.swaps == (old swaps).first_items(budget)
+  claim result.skip_reasons.size == plain_reasons.size
+  claim every block, reason in result.skip_reasons {
+    if involves(result.swaps, block) {
+      reason is none
+    } else if involves(old swaps, block) {
+      reason == :over_budget
+    } else {
+      reason == (plain_reasons[block] else SkipReason.no_free_block)
+    }
+  }
+
   var skip_reasons = plain_reasons.map(reason => some(reason else SkipReason.no_free_block))
   for rank, swap in swaps {
+    invariant skip_reasons.size == plain_reasons.size
+    invariant every block in 0..plain_reasons.size {
+      every k in 0..rank {
+        if swaps[k].has_block(block) { skip_reasons[block] == reason_for_rank(k, budget) }
+      }
+    }
+
+    invariant every block in 0..plain_reasons.size {
+      involves(swaps[..rank], block)
+        or skip_reasons[block] == (plain_reasons[block] else SkipReason.no_free_block)
+    }
+
     reason = reason_for_rank(rank, budget)
     skip_reasons[swap.from] = reason
     skip_reasons[swap.to] = reason

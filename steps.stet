@@ -21,3 +21,33 @@ pub fn SteppedSwap.steps(self) -> List<Step> {
 pub fn SteppedSwap.erases(self) -> Int {
   if @spare is none { 1 } else { 2 }
 }
+
+// The claims are written in terms of these definitions, which are never compiled.
+
+pub spec fn SteppedSwap.has_block(self, block: Int) -> Bool {
+  @from == block or @to == block or @spare == block
+}
+
+// Whether the block is the source, the target or the spare of one of the swaps.
+pub spec fn involves(swaps: [SteppedSwap], block: Int) -> Bool {
+  any swap in swaps { swap.has_block(block) }
+}
+
+// Whether no block has two parts in one swap, or a part in two.
+pub spec fn are_disjoint(swaps: [SteppedSwap]) -> Bool {
+  every i, swap in swaps {
+    swap.from != swap.to and swap.spare != swap.from and swap.spare != swap.to and every j in 0..i {
+      not swaps[j].has_block(swap.from)
+        and not swaps[j].has_block(swap.to)
+        and if swap.spare is some(spare) { not swaps[j].has_block(spare) }
+    }
+  }
+}
+
+pub spec fn are_on_device(swaps: [SteppedSwap], block_count: Int) -> Bool {
+  every swap in swaps {
+    0 <= swap.from < block_count
+      and 0 <= swap.to < block_count
+      and if swap.spare is some(spare) { 0 <= spare < block_count }
+  }
+}
