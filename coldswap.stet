@@ -245,6 +245,14 @@ fn plan_steps_from_ages(
     if is_usable[block] { ages[block] == 0 and cooling_since[block] is none }
   }
 
+  spec can_move = movable_ages(ages, cooling_since)
+  spec pairs = pairing.pair_up(erase_counts, can_move, limits_for(erase_counts, can_move, policy))
+  spec all_swaps = spares.assign(pairs, erase_counts, is_usable)
+  claim result.swaps == all_swaps.first_items(policy.budget)
+  claim every block, reason in result.skip_reasons {
+    (reason == :over_budget) == (involves(all_swaps, block) and not involves(result.swaps, block))
+  }
+
   claim spares.each_takes_its_block(result.swaps, erase_counts, is_usable)
   claim every swap in result.swaps {
     pairing.age_at(ages, swap.from) > 0 and pairing.age_at(ages, swap.to) >= 0

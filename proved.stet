@@ -7,8 +7,11 @@
 must be proved
 
 import ./coldswap {
-  Plan, PastSwap, Policy, Ticks, UnknownBlock, has_rested, names_only_known_blocks,
+  FreeBlockHoldsData, Plan, PastSwap, Policy, SkipReason, SteppedPlan, Ticks, UnknownBlock,
+  UnknownFreeBlock, has_rested, names_only_known_blocks,
 }
+import ./spares
+import ./steps { involves }
 import ./wear_range
 import ./pairing { Limits, age_at, is_most_urgent_first, is_useful, moves }
 
@@ -222,6 +225,190 @@ pub fn plan_with_history_reordered(
   (
     coldswap.plan(erase_counts, block => ages[block], history, now, policy),
     coldswap.plan(erase_counts, block => ages[block], reordered, now, policy),
+  )
+}
+
+pub fn plan_in_steps_with_ages(
+  erase_counts: [u32],
+  ages: [Ticks?],
+  free_blocks: [Int],
+  history: [PastSwap],
+  now: Ticks,
+  policy: Policy,
+) -> SteppedPlan {
+  require ages.size == erase_counts.size
+  spec movable = ages_of_rested(ages, history, now, policy.cooldown)
+  spec is_usable =
+    range_list(0, ages.size).map(block => free_blocks.has(block) and age_at(movable, block) >= 0)
+
+  claim never panics
+  claim terminates
+  claim succeeds
+    == (names_only_known_blocks(history, erase_counts.size) and every block in free_blocks {
+      0 <= block < erase_counts.size and age_at(movable, block) <= 0
+    })
+
+  // Each failure names a block that it's true of.
+  claim if fails UnknownFreeBlock { block: failed } {
+    free_blocks.has(failed) and not (0 <= failed < erase_counts.size)
+  }
+
+  claim if fails FreeBlockHoldsData { block: failed } {
+    free_blocks.has(failed) and age_at(movable, failed) > 0
+  }
+
+  claim if fails UnknownBlock(_) { not names_only_known_blocks(history, erase_counts.size) }
+
+  claim if succeeds {
+    spares.each_takes_its_block(result.swaps, erase_counts, is_usable)
+  }
+
+  coldswap.plan_in_steps(erase_counts, block => ages[block], free_blocks, history, now, policy)
+}
+
+// A plan in steps follows what `plan` would do on an unlimited budget, which is the second result.
+pub fn plan_in_both_ways(
+  erase_counts: [u32],
+  ages: [Ticks?],
+  free_blocks: [Int],
+  history: [PastSwap],
+  now: Ticks,
+  policy: Policy,
+) -> (SteppedPlan, Plan) {
+  require ages.size == erase_counts.size
+  claim if succeeds {
+    result.0.swaps.size <= result.1.swaps.size and every i, swap in result.0.swaps {
+      swap.from == result.1.swaps[i].from and swap.to == result.1.swaps[i].to
+    }
+  }
+
+  // It only stops short of both that and the budget if every usable block is taken.
+  claim if succeeds and result.0.swaps.size < min(result.1.swaps.size, policy.budget) {
+    every block in free_blocks {
+      if age_at(ages, block) >= 0 and has_rested(history, block, now, policy.cooldown) {
+        involves(result.0.swaps, block)
+      }
+    }
+  }
+
+  // A block that's left alone, and isn't over budget, has no free block if `plan` would swap it.
+  // Otherwise it has `plan`'s reason.
+  claim if succeeds {
+    every block, reason in result.0.skip_reasons {
+      if reason is not none and reason != :over_budget {
+        reason
+          == if moves(result.1.swaps, block) {
+            some(SkipReason.no_free_block)
+          } else {
+            result.1.skip_reasons[block]
+          }
+      }
+    }
+  }
+
+  unlimited = Policy { ..policy, budget: Int.max_value() }
+  (
+    coldswap.plan_in_steps(erase_counts, block => ages[block], free_blocks, history, now, policy),
+    coldswap.plan(erase_counts, block => ages[block], history, now, unlimited),
+  )
+}
+
+// The budget only cuts a plan in steps short. The blocks that it cuts, spares included, are the
+// ones called over budget.
+pub fn plan_in_steps_with_and_without_budget(
+  erase_counts: [u32],
+  ages: [Ticks?],
+  free_blocks: [Int],
+  history: [PastSwap],
+  now: Ticks,
+  policy: Policy,
+) -> (SteppedPlan, SteppedPlan) {
+  require ages.size == erase_counts.size
+  claim if succeeds { result.0.swaps == result.1.swaps.first_items(policy.budget) }
+  claim if succeeds {
+    every block, reason in result.0.skip_reasons {
+      (reason == :over_budget)
+        == (involves(result.1.swaps, block) and not involves(result.0.swaps, block))
+    }
+  }
+
+  unlimited = Policy { ..policy, budget: Int.max_value() }
+  (
+    coldswap.plan_in_steps(erase_counts, block => ages[block], free_blocks, history, now, policy),
+    coldswap.plan_in_steps(
+      erase_counts,
+      block => ages[block],
+      free_blocks,
+      history,
+      now,
+      unlimited,
+    ),
+  )
+}
+
+// Once a plan's swaps are recorded, neither way of planning uses any of their blocks, spares
+// included, before the cooldown is over.
+pub fn plan_again_after_steps(
+  made: SteppedPlan,
+  made_at: Ticks,
+  erase_counts: [u32],
+  ages: [Ticks?],
+  free_blocks: [Int],
+  history: [PastSwap],
+  now: Ticks,
+  policy: Policy,
+) -> (SteppedPlan, Plan) {
+  require ages.size == erase_counts.size
+  claim if succeeds and now - made_at < policy.cooldown {
+    every block in 0..erase_counts.size {
+      if involves(made.swaps, block) {
+        not involves(result.0.swaps, block) and not moves(result.1.swaps, block)
+      }
+    }
+  }
+
+  recorded = history + made.swaps.map(swap => PastSwap.of(swap, made_at))
+  (
+    coldswap.plan_in_steps(erase_counts, block => ages[block], free_blocks, recorded, now, policy),
+    coldswap.plan(erase_counts, block => ages[block], recorded, now, policy),
+  )
+}
+
+// Dropping the swaps that have cooled down changes no later plan in steps either.
+pub fn plan_in_steps_with_and_without_old_swaps(
+  erase_counts: [u32],
+  ages: [Ticks?],
+  free_blocks: [Int],
+  history: [PastSwap],
+  dropped_at: Ticks,
+  dropped_by_cooldown: Ticks,
+  recorded_since: [PastSwap],
+  now: Ticks,
+  policy: Policy,
+) -> (SteppedPlan, SteppedPlan) {
+  require ages.size == erase_counts.size
+  require now >= dropped_at, policy.cooldown <= dropped_by_cooldown
+  claim if succeeds { result.0 == result.1 }
+
+  var kept = copy history
+  kept.retain(past => past.is_cooling_down(dropped_at, dropped_by_cooldown))
+  (
+    coldswap.plan_in_steps(
+      erase_counts,
+      block => ages[block],
+      free_blocks,
+      history + recorded_since,
+      now,
+      policy,
+    ),
+    coldswap.plan_in_steps(
+      erase_counts,
+      block => ages[block],
+      free_blocks,
+      kept + recorded_since,
+      now,
+      policy,
+    ),
   )
 }
 
