@@ -83,7 +83,11 @@ pub data SteppedPlan {
 }
 
 // How many erases all of the plan's steps cost.
-pub fn SteppedPlan.erases(self) -> Int { @swaps.sum(swap => swap.erases()) }
+pub fn SteppedPlan.erases(self) -> Int {
+  claim result == @swaps.sum(swap => steps.steps_of(swap).count(step => step is :erase_block(_)))
+
+  @swaps.sum(swap => swap.erases())
+}
 
 // The history names a block that has no erase count. Ignoring that could move a block too soon,
 // since the history may number the blocks some other way.

@@ -10,6 +10,9 @@ import ./coldswap {
   FreeBlockHoldsData, Plan, PastSwap, Policy, SkipReason, SteppedPlan, Ticks, UnknownBlock,
   UnknownFreeBlock, has_rested, names_only_known_blocks,
 }
+import ./flash_model {
+  after_swaps, device_with, free_count, has_all_data, is_safe_at_every_step, was_made,
+}
 import ./spares
 import ./steps { involves }
 import ./wear_range
@@ -264,6 +267,36 @@ pub fn plan_in_steps_with_ages(
   }
 
   coldswap.plan_in_steps(erase_counts, block => ages[block], free_blocks, history, now, policy)
+}
+
+// What a plan's steps do to a device on which just the listed blocks are erased.
+pub fn plan_for_device(
+  erase_counts: [u32],
+  ages: [Ticks?],
+  free_blocks: [Int],
+  history: [PastSwap],
+  now: Ticks,
+  policy: Policy,
+) -> SteppedPlan {
+  require ages.size == erase_counts.size
+  spec start = device_with(erase_counts.size, free_blocks)
+
+  // Wherever they're cut off, all data is whole on some block, and no copy is onto data.
+  claim if succeeds { is_safe_at_every_step(start, result.swaps) }
+  claim if succeeds { has_all_data(start, after_swaps(start, result.swaps), none) }
+
+  claim if succeeds {
+    free_count(after_swaps(start, result.swaps)) == free_count(start)
+  }
+
+  claim if succeeds {
+    every swap in result.swaps { was_made(start, after_swaps(start, result.swaps), swap) }
+  }
+
+  plan =
+    coldswap.plan_in_steps(erase_counts, block => ages[block], free_blocks, history, now, policy)
+  proof flash_model.swaps_are_safe(start, plan.swaps)
+  plan
 }
 
 // A plan in steps follows what `plan` would do on an unlimited budget, which is the second result.

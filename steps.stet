@@ -13,16 +13,34 @@ pub data SteppedSwap { from: Int, to: Int, spare: Int? }
 
 // The steps to run, in order.
 pub fn SteppedSwap.steps(self) -> List<Step> {
+  claim result == steps_of(self)
+
   spare = @spare else return [:copy_block(@from, @to), :erase_block(@from)]
   [:copy_block(@to, spare), :erase_block(@to), :copy_block(@from, @to), :erase_block(@from)]
 }
 
 // How many of the steps are erases.
 pub fn SteppedSwap.erases(self) -> Int {
+  claim result == steps_of(self).count(step => step is :erase_block(_))
+
   if @spare is none { 1 } else { 2 }
 }
 
 // The claims are written in terms of these definitions, which are never compiled.
+
+// flash_model.stet proves that these steps are safe.
+pub spec fn steps_of(swap: SteppedSwap) -> [Step] {
+  if swap.spare is some(spare) {
+    [
+      :copy_block(swap.to, spare),
+      :erase_block(swap.to),
+      :copy_block(swap.from, swap.to),
+      :erase_block(swap.from),
+    ]
+  } else {
+    [:copy_block(swap.from, swap.to), :erase_block(swap.from)]
+  }
+}
 
 pub spec fn SteppedSwap.has_block(self, block: Int) -> Bool {
   @from == block or @to == block or @spare == block
