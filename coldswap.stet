@@ -257,6 +257,9 @@ fn plan_steps_from_ages(
     (reason == :over_budget) == (involves(all_swaps, block) and not involves(result.swaps, block))
   }
 
+  claim result.swaps.size <= pairs.size
+    and every i, swap in result.swaps { swap.from == pairs[i].from and swap.to == pairs[i].to }
+
   claim spares.each_takes_its_block(result.swaps, erase_counts, is_usable)
   claim every swap in result.swaps {
     pairing.age_at(ages, swap.from) > 0 and pairing.age_at(ages, swap.to) >= 0
@@ -327,7 +330,6 @@ fn fit_to_budget(
 
   var skip_reasons = plain_reasons.map(reason => some(reason else SkipReason.no_free_block))
   for rank, swap in swaps {
-    invariant skip_reasons.size == plain_reasons.size
     invariant every block in 0..plain_reasons.size {
       every k in 0..rank {
         if swaps[k].has_block(block) { skip_reasons[block] == reason_for_rank(k, budget) }
@@ -415,8 +417,6 @@ fn find_cooling(
 
   var cooling_since = List<Ticks?>.filled(block_count, none)
   for past in history {
-    invariant cooling_since.size == block_count
-
     // A swap with no spare names its target twice, which changes nothing.
     for block in [past.swap.from, past.swap.to, past.spare else past.swap.to] {
       edit since = cooling_since.get(block) else fail UnknownBlock { block }

@@ -97,12 +97,6 @@ proof fn move_is_safe(start: [Int?], device: [Int?], from: Int, to: Int) {
   claim is_safe_step(start, device, :copy_block(from, to))
   claim is_safe_step(start, copied, :erase_block(from))
   claim has_all_data(start, moved, none) and free_count(moved) == free_count(device)
-
-  prove copied[to] == device[from] and moved[to] == device[from]
-  prove every block in 0..device.size { block == to or copied[block] == device[block] }
-  prove every block in 0..device.size {
-    block == to or block == from or moved[block] == device[block]
-  }
 }
 
 proof fn swap_is_safe(start: [Int?], device: [Int?], swap: SteppedSwap) {
@@ -144,6 +138,5 @@ pub proof fn swaps_are_safe(start: [Int?], swaps: [SteppedSwap]) {
     earlier = swaps[..swaps.size - 1]
     swaps_are_safe(start, earlier)
     swap_is_safe(start, after_swaps(start, earlier), last)
-    prove every i in 0..earlier.size { swaps[..i] == earlier[..i] }
   }
 }

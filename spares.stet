@@ -46,6 +46,7 @@ pub fn assign(swaps: [Swap], erase_counts: [u32], is_usable: [Bool]) -> List<Ste
       involves(stepped, free[k].block) == (k < next_spare or k >= free.size - (at - next_spare))
     }
 
+    // The two ends haven't met, so no block has been taken twice.
     invariant are_disjoint(stepped) and are_on_device(stepped, is_usable.size)
     invariant each_takes_its_block(stepped, erase_counts, is_usable)
 
