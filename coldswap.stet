@@ -260,6 +260,20 @@ fn plan_steps_from_ages(
   claim result.swaps.size <= pairs.size
     and every i, swap in result.swaps { swap.from == pairs[i].from and swap.to == pairs[i].to }
 
+  claim if result.swaps.size < min(pairs.size, policy.budget) {
+    every block in 0..is_usable.size {
+      if is_usable[block] { involves(result.swaps, block) }
+    }
+  }
+
+  spec plain =
+    plan_from_ages(erase_counts, ages, cooling_since, Policy { ..policy, budget: Int.max_value() })
+  claim every block, reason in result.skip_reasons {
+    if reason is not none and reason != :over_budget {
+      reason == (plain.skip_reasons[block] else SkipReason.no_free_block)
+    }
+  }
+
   claim spares.each_takes_its_block(result.swaps, erase_counts, is_usable)
   claim every swap in result.swaps {
     pairing.age_at(ages, swap.from) > 0 and pairing.age_at(ages, swap.to) >= 0
