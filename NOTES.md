@@ -1,7 +1,7 @@
 # Notes
 
 ## Open questions
-None.
+- **Is a batch of two rounds right for a plan that has a spare?** A batch was asked for with all of its copies before all of its erases, so that the map is saved once. But a swap with a spare has to erase its target before it copies onto it, so that order would break rule 7 and destroy the cold data. Rule 7 is kept: such a plan's batch has two rounds of copies and erases, and the map is saved twice. The steps are in the order of their swaps within each round, and not across the two, since that would take one more save for each spare. One round for every plan would need a way to plan with no spares, which gives different swaps.
 
 ## Rules that must always hold
 These hold for both ways of planning, and a spare is part of its swap.
@@ -11,14 +11,17 @@ These hold for both ways of planning, and a spare is part of its swap.
 4. A plan never holds more swaps than the budget.
 5. Every block that's left alone has a reason, and the reason is true.
 6. Cold data doesn't stay parked: the coldest data on a lightly worn block goes first, onto the most worn block that can take it, and no budget is left unused while a useful swap remains, unless a plan in steps has taken every usable free block.
-7. Wherever a plan's steps are cut off, all data is still whole on some block, and no step copies onto a block that isn't erased.
+7. Wherever a plan's steps are cut off, whether they're run swap by swap or as a batch, all data is still whole on some block, and no step copies onto a block that isn't erased.
 8. After all of a plan's steps, as many blocks are free as before.
+9. A plan's batch has every step of the plan exactly once, and no other step.
+10. A batch costs just the number of erases that its plan says it does.
 
 ## Other rules
 - Of two blocks with equally old data, the less worn one is moved first. Of two equally worn targets, the one with newer data is used first. Any tie that's left goes to the lower block number.
 - The median wear is that of the blocks that aren't cooling down or unavailable, and whose data's age is above 0. If their number is even, it's the lower of the middle two. The median blocks are those that could be moved and have just that wear.
 - A block that's more worn than the median is left out of the range of wear if no median block holds older data. A less worn one is left out if its data is at most half as old as that on each median block, as a free block's always is. If there's no median, no block is left out.
 - A plan in steps has the first swaps that `plan` would give on an unlimited budget, and each takes one usable free block. That's its target if the target is listed as free. Otherwise it's a spare: the least worn one that no earlier swap took, or the higher numbered on a tie.
+- A batch ends with a round that copies each swap's cold data to its target, and then erases each source. If any swap has a spare, a round before that copies those swaps' targets to their spares, and then erases those targets. In each round, the copies are in the order of their swaps, and so are the erases.
 - A listed block that's cooling down isn't looked up, so it can't fail a plan for holding data. It isn't used either.
 - A past swap's spare that has no erase count fails a plan, as its other two blocks would.
 
