@@ -89,6 +89,14 @@ pub fn SteppedPlan.erases(self) -> Int {
   @swaps.sum(swap => swap.erases())
 }
 
+// All of the plan's steps as one list, to run in order. It's a round of copies and then erases,
+// each in the order of the swaps. If any swap has a spare, another round comes before that, to
+// empty the targets that hold data, since nothing can be copied onto them until they're erased.
+//
+// In each round, the caller saves its map between the copies and the erases, and may then issue
+// that round's erases together. Afterward it adds each swap to the history, by `PastSwap.of`.
+pub fn SteppedPlan.batch(self) -> List<Step> { steps.batch(@swaps) }
+
 // The history names a block that has no erase count. Ignoring that could move a block too soon,
 // since the history may number the blocks some other way.
 pub data UnknownBlock { block: Int }
@@ -184,8 +192,8 @@ pub fn plan<E>(
 
 // Plans swaps whose steps lose no data, wherever a power cut stops them. They're the first swaps
 // that `plan` would give on an unlimited budget, and each takes one free block, so they stop at the
-// budget or when no usable one is left. The caller runs each swap's steps, and then adds
-// `PastSwap.of(swap, now)` to the history.
+// budget or when no usable one is left. The caller runs each swap's steps, or the plan's batch, and
+// then adds `PastSwap.of(swap, now)` to the history for each swap.
 //
 // `free_blocks` lists the blocks that are free and erased, in any order, and may repeat them. Any
 // other block is taken to hold data, even if its age is 0. The rest is as for `plan`.

@@ -26,6 +26,29 @@ pub fn SteppedSwap.erases(self) -> Int {
   if @spare is none { 1 } else { 2 }
 }
 
+// The data on `from` is copied onto `to`, and then `from` is erased.
+data Move { from: Int, to: Int }
+
+// All of the swaps' steps. A target that holds data has to be erased before it's copied onto, so
+// those targets are emptied in a round of their own.
+pub fn batch(swaps: [SteppedSwap]) -> List<Step> {
+  round(displaced_moves(swaps)) + round(cold_moves(swaps))
+}
+
+fn displaced_moves(swaps: [SteppedSwap]) -> List<Move> {
+  swaps.filter_map(swap => swap.spare.map(spare => Move { from: swap.to, to: spare }))
+}
+
+fn cold_moves(swaps: [SteppedSwap]) -> List<Move> {
+  swaps.map(swap => Move { from: swap.from, to: swap.to })
+}
+
+// All of the moves' copies, and then all of their erases.
+fn round(moves: [Move]) -> List<Step> {
+  moves.map(move => Step.copy_block(move.from, move.to))
+    + moves.map(move => Step.erase_block(move.from))
+}
+
 // The claims are written in terms of these definitions, which are never compiled.
 
 // flash_model.stet proves that these steps are safe.

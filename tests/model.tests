@@ -1,8 +1,8 @@
 // Compares whole plans with a slow model, which is written from README.md and NOTES.md and shares
 // no code with the package.
 import coldswap {
-  FreeBlockHoldsData, PastSwap, Plan, Policy, SkipReason, SteppedPlan, SteppedSwap, Swap, Ticks,
-  UnknownBlock, UnknownFreeBlock,
+  FreeBlockHoldsData, PastSwap, Plan, Policy, SkipReason, Step, SteppedPlan, SteppedSwap, Swap,
+  Ticks, UnknownBlock, UnknownFreeBlock,
 }
 import random
 
@@ -246,6 +246,17 @@ fn Request.take_free_blocks(self, wanted: [Swap], free: [Int], budget: Int) -> L
   swaps
 }
 
+// Sorts the swaps' own steps by how far each is from the end of its swap. The sort is stable.
+fn model_batch(plan: SteppedPlan) -> List<Step> {
+  var placed = List<(Int, Step)>()
+  for swap in plan.swaps {
+    steps = swap.steps()
+    for at, step in steps { placed.push((at - steps.size, step)) }
+  }
+
+  placed.sorted_by(((place, _)) => place).map(((_, step)) => step)
+}
+
 fn Request.has_block(self, block: Int) -> Bool { 0 <= block < @ages.size }
 
 fn Request.is_seen_to_hold_data(self, block: Int) -> Bool {
@@ -270,6 +281,8 @@ fn expect_model_plan_in_steps(request: Request, free: [Int]) {
   expect plan == request.model_plan_in_steps(free)
   expect plan.erases()
     == plan.swaps.flat_map(swap => swap.steps()).count(step => step is :erase_block(_))
+  expect plan.batch() == model_batch(plan)
+  expect plan.batch().count(step => step is :erase_block(_)) == plan.erases()
 }
 
 test "a plan in steps agrees with the model on any request" (
