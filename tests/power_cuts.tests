@@ -1,5 +1,5 @@
 // Runs plans' steps on a simulated flash device, which can lose power at any of them.
-import coldswap { PastSwap, Policy, Step, SteppedPlan, Ticks }
+import coldswap { PastSwap, Policy, Step, SteppedPlan, SteppedSwap, Ticks }
 import random
 
 // A block is garbled if the power failed while it was being written or erased.
@@ -74,10 +74,7 @@ fn Device.run_step(edit self, step: Step) {
 
   match step {
     :copy_block(from, to) => {
-      expect @contents[to] is :erased
-      expect @rests_until[from] <= @now and @rests_until[to] <= @now
-      :holding(piece) = @contents[from] else panic("only data is copied")
-      @contents[to] = :holding(piece)
+      piece = @copy_piece(from, to)
       @block_of[piece] = to
     }
     :erase_block(block) => {
@@ -85,6 +82,15 @@ fn Device.run_step(edit self, step: Step) {
       @erase(block)
     }
   }
+}
+
+// Returns the piece that was copied.
+fn Device.copy_piece(edit self, from: Int, to: Int) -> Int {
+  expect @contents[to] is :erased
+  expect @rests_until[from] <= @now and @rests_until[to] <= @now
+  :holding(piece) = @contents[from] else panic("only data is copied")
+  @contents[to] = :holding(piece)
+  piece
 }
 
 fn Device.erase(edit self, block: Int) {
@@ -112,12 +118,58 @@ fn Device.run_plan(edit self, policy: Policy, cut: Int? = none) {
       position += 1
     }
 
-    @history.push(PastSwap.of(swap, @now))
-    for step in swap.steps() { @rests_until[changed_by(step)] = @now + policy.cooldown }
+    @record(swap, policy)
   }
 
   expect @has_all_data() and @free_blocks().size == free_count
   expect @erase_counts.sum(Int) == erases_before + plan.erases()
+}
+
+// The same for a plan's batch. The map is only saved after a round's last copy, and a round's
+// erases are issued together, so a cut in one garbles all of its blocks that are left.
+fn Device.run_batch(edit self, policy: Policy, cut: Int? = none) {
+  free_count = @free_blocks().size
+  erases_before = @erase_counts.sum(Int)
+  plan = @plan(policy)
+  batch = plan.batch()
+  var position = 0, saves = 0, unsaved_map = @block_of
+  for group in batch.chunks_by(step => step is :erase_block(_)) {
+    is_erasing = group[0] is :erase_block(_)
+    for at, step in group {
+      if cut == position {
+        for ruined in if is_erasing { group[at..] } else { group[at..at + 1] } {
+          @contents[changed_by(ruined)] = :garbled
+        }
+
+        @restart()
+        expect @has_all_data() and @free_blocks().size == free_count
+        return
+      }
+
+      match step {
+        :copy_block(from, to) => unsaved_map[@copy_piece(from, to)] = to
+        :erase_block(_) => @run_step(step)
+      }
+
+      position += 1
+    }
+
+    if not is_erasing {
+      @block_of = unsaved_map
+      saves += 1
+    }
+  }
+
+  for swap in plan.swaps { @record(swap, policy) }
+  expect @has_all_data() and @free_blocks().size == free_count
+  expect @erase_counts.sum(Int) == erases_before + plan.erases()
+  has_spare = plan.swaps.any(swap => swap.spare is not none)
+  expect saves == if has_spare { 2 } else { min(plan.swaps.size, 1) }
+}
+
+fn Device.record(edit self, swap: SteppedSwap, policy: Policy) {
+  @history.push(PastSwap.of(swap, @now))
+  for step in swap.steps() { @rests_until[changed_by(step)] = @now + policy.cooldown }
 }
 
 fn Device.restart(edit self) {
@@ -134,17 +186,39 @@ test "a plan's steps leave its sources free, and the displaced data on the spare
 }
 
 // Some data was written at this very tick, so its age is that of a free block.
+fn draw_device(edit rng: random.Rng, size: Size) -> (Device, Policy) {
+  erase_counts = List.filled_by(size, _ => u32(rng.below(6)))
+  written_at: List<Ticks> = List.filled_by(size - rng.below(size / 2 + 1), _ => rng.below(6))
+  policy = Policy { cooldown: rng.below(3), budget: size, min_wear_gap: u32(rng.below(2)) }
+  (Device(erase_counts, written_at, 5), policy)
+}
+
 test "no data is lost, whichever step the power fails in" (seed: Int) {
   var rng = random.new(seed)
   for size in 2..=16 {
-    erase_counts = List.filled_by(size, _ => u32(rng.below(6)))
-    written_at: List<Ticks> = List.filled_by(size - rng.below(size / 2 + 1), _ => rng.below(6))
-    policy = Policy { cooldown: rng.below(3), budget: size, min_wear_gap: u32(rng.below(2)) }
+    (start, policy) = draw_device(edit rng, size)
     for cut in 0..=2 * size {
-      var device = Device(erase_counts, written_at, 5)
+      var device = copy start
       device.run_plan(policy, cut)
       device.run_plan(policy)
     }
+  }
+}
+
+test "a batch loses no data in a power cut, and with none it does what the swaps do" (seed: Int) {
+  var rng = random.new(seed)
+  for size in 2..=16 {
+    (start, policy) = draw_device(edit rng, size)
+    for cut in 0..=2 * size {
+      var device = copy start
+      device.run_batch(policy, cut)
+      device.run_batch(policy)
+    }
+
+    var batched = copy start, swap_by_swap = copy start
+    batched.run_batch(policy)
+    swap_by_swap.run_plan(policy)
+    expect batched == swap_by_swap
   }
 }
 
