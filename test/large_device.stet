@@ -1,6 +1,6 @@
-// Plans in both ways for a device of a million blocks, checks SPEC.md's rules on the results, and
-// prints the times.
-import coldswap { PastSwap, Policy, Swap, Ticks }
+// Plans in both ways for a device of a million blocks, checks SPEC.md's rules on the results and
+// their batches, and prints the times.
+import coldswap { PastSwap, Policy, SteppedPlan, Swap, Ticks }
 import random
 
 const block_count = 1 << 20
@@ -40,7 +40,8 @@ fn main() -> u8 {
     return failure("the reasons don't match the swaps")
   }
 
-  check_plan_in_steps(erase_counts, ages, history, policy)
+  if check_plan_in_steps(erase_counts, ages, history, policy) != 0 { return 1 }
+  check_longest_batch()
 }
 
 // Every eighth block is free, which is too few for the budget.
@@ -88,6 +89,53 @@ fn check_plan_in_steps(
 
   if is_erased.count(erased => erased) != free_blocks.size {
     return failure("the free blocks changed in number")
+  }
+
+  check_batch(plan, is_erased)
+}
+
+// Most of this plan's swaps have a spare. `ends_erased` is what running them one by one left.
+fn check_batch(plan: SteppedPlan, ends_erased: [Bool]) -> u8 {
+  var is_erased = List.filled_by(block_count, block => block % 8 == 0)
+  for step in plan.batch() {
+    match step {
+      :copy_block(from, to) => {
+        if is_erased[from] or not is_erased[to] { return failure("a batch's copy lost data") }
+        is_erased[to] = false
+      }
+      :erase_block(block) => is_erased[block] = true
+    }
+  }
+
+  if is_erased != ends_erased {
+    return failure("the batch and the swaps left different blocks free")
+  }
+
+  0
+}
+
+// Each even block holds cold data, and each odd one is worn and free.
+fn check_longest_batch() -> u8 {
+  swap_count = 500_000
+  plan = coldswap.plan_in_steps(
+    List.filled_by(2 * swap_count, block => u32(if block % 2 == 0 { 10 } else { 900 })),
+    block => if block % 2 == 0 { 500 } else { 0 },
+    List.filled_by(swap_count, at => 2 * at + 1),
+    [],
+    1_000,
+    Policy { cooldown: 100, budget: swap_count },
+  )
+
+  start = Clock.monotonic()
+  batch = plan.batch()
+  Console.print("gave a batch of {batch.size} steps in {Clock.monotonic() - start}")
+
+  if batch.size != 1_000_000 { return failure("the batch doesn't have a million steps") }
+  for at in 0..swap_count {
+    if batch[at] != :copy_block(2 * at, 2 * at + 1)
+        or batch[swap_count + at] != :erase_block(2 * at) {
+      return failure("the batch is out of order")
+    }
   }
 
   0
