@@ -95,7 +95,42 @@ pub fn SteppedPlan.erases(self) -> Int {
 //
 // In each round, the caller saves its map between the copies and the erases, and may then issue
 // that round's erases together. Afterward it adds each swap to the history, by `PastSwap.of`.
-pub fn SteppedPlan.batch(self) -> List<Step> { steps.batch(@swaps) }
+pub fn SteppedPlan.batch(self) -> List<Step> {
+  claim never panics
+  claim terminates
+
+  // Each step is there just as often as it is among the swaps' own steps.
+  claim every step: Step {
+    result.count_of(step) == @swaps.sum(swap => steps.steps_of(swap).count_of(step))
+  }
+
+  claim result.count(step => step is :erase_block(_)) == @erases()
+
+  // The last round has every swap, and it's the only round if there are no spares.
+  spec spare_count = @swaps.count(swap => swap.spare is not none)
+  claim result.size == 2 * (spare_count + @swaps.size) and every i, swap in @swaps {
+    result[2 * spare_count + i] == :copy_block(swap.from, swap.to)
+      and result[2 * spare_count + @swaps.size + i] == :erase_block(swap.from)
+  }
+
+  // The round before it has the swaps that have a spare, in their order.
+  claim every i, swap in @swaps {
+    if swap.spare is some(spare) {
+      rank = @swaps[..i].count(earlier => earlier.spare is not none)
+      result.get(rank) == :copy_block(swap.to, spare)
+        and result.get(spare_count + rank) == :erase_block(swap.to)
+    }
+  }
+
+  prove every step: Step {
+    steps.batch_of(@swaps).count_of(step) == @swaps.sum(swap => steps.steps_of(swap).count_of(step))
+  } by {
+    steps.batch_has_each_step(@swaps, step)
+  }
+
+  proof steps.batch_has_each_erase(@swaps)
+  steps.batch(@swaps)
+}
 
 // The history names a block that has no erase count. Ignoring that could move a block too soon,
 // since the history may number the blocks some other way.

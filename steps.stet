@@ -27,15 +27,19 @@ pub fn SteppedSwap.erases(self) -> Int {
 }
 
 // The data on `from` is copied onto `to`, and then `from` is erased.
-data Move { from: Int, to: Int }
+pub data Move { from: Int, to: Int }
 
 // All of the swaps' steps. A target that holds data has to be erased before it's copied onto, so
 // those targets are emptied in a round of their own.
 pub fn batch(swaps: [SteppedSwap]) -> List<Step> {
+  claim result == batch_of(swaps)
+
   round(displaced_moves(swaps)) + round(cold_moves(swaps))
 }
 
 fn displaced_moves(swaps: [SteppedSwap]) -> List<Move> {
+  claim result == displaced_moves_of(swaps)
+
   swaps.filter_map(swap => swap.spare.map(spare => Move { from: swap.to, to: spare }))
 }
 
@@ -65,6 +69,44 @@ pub spec fn steps_of(swap: SteppedSwap) -> [Step] {
   }
 }
 
+// flash_model.stet proves that these steps are safe too.
+pub spec fn batch_of(swaps: [SteppedSwap]) -> [Step] {
+  round_of(displaced_moves_of(swaps)) + round_of(cold_moves_of(swaps))
+}
+
+pub spec fn round_of(moves: [Move]) -> [Step] {
+  claim result.count(step => step is :erase_block(_)) == moves.size
+
+  moves.map(move => Step.copy_block(move.from, move.to))
+    + moves.map(move => Step.erase_block(move.from))
+}
+
+pub spec fn displaced_moves_of(swaps: [SteppedSwap]) -> [Move] {
+  claim result.size == swaps.count(swap => swap.spare is not none)
+  claim every move in result {
+    any swap in swaps { swap.to == move.from and swap.spare == move.to }
+  }
+
+  claim every swap in swaps {
+    swap.spare is none or any move in result { swap.to == move.from and swap.spare == move.to }
+  }
+
+  claim every i, swap in swaps {
+    if swap.spare is some(spare) {
+      result.get(swaps[..i].count(earlier => earlier.spare is not none))
+        == Move { from: swap.to, to: spare }
+    }
+  }
+
+  last = swaps.last() else return []
+  earlier = displaced_moves_of(swaps[..swaps.size - 1])
+  if last.spare is some(spare) { earlier + [Move { from: last.to, to: spare }] } else { earlier }
+}
+
+pub spec fn cold_moves_of(swaps: [SteppedSwap]) -> [Move] {
+  swaps.map(swap => Move { from: swap.from, to: swap.to })
+}
+
 pub spec fn SteppedSwap.has_block(self, block: Int) -> Bool {
   @from == block or @to == block or @spare == block
 }
@@ -91,4 +133,17 @@ pub spec fn are_on_device(swaps: [SteppedSwap], block_count: Int) -> Bool {
       and 0 <= swap.to < block_count
       and if swap.spare is some(spare) { 0 <= spare < block_count }
   }
+}
+
+pub proof fn batch_has_each_step(swaps: [SteppedSwap], step: Step) {
+  claim batch_of(swaps).count_of(step) == swaps.sum(swap => steps_of(swap).count_of(step))
+
+  if swaps.size > 0 { batch_has_each_step(swaps[..swaps.size - 1], step) }
+}
+
+pub proof fn batch_has_each_erase(swaps: [SteppedSwap]) {
+  claim batch_of(swaps).count(step => step is :erase_block(_))
+    == swaps.sum(swap => steps_of(swap).count(step => step is :erase_block(_)))
+
+  if swaps.size > 0 { batch_has_each_erase(swaps[..swaps.size - 1]) }
 }
