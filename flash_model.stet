@@ -18,7 +18,7 @@ spec fn after_step(device: [Int?], step: Step) -> [Int?] {
   }
 }
 
-spec fn after_steps(device: [Int?], run: [Step]) -> [Int?] {
+pub spec fn after_steps(device: [Int?], run: [Step]) -> [Int?] {
   last = run.last() else return device
   after_step(after_steps(device, run[..run.size - 1]), last)
 }
@@ -28,7 +28,7 @@ pub spec fn after_swaps(device: [Int?], swaps: [SteppedSwap]) -> [Int?] {
   after_steps(after_swaps(device, swaps[..swaps.size - 1]), steps_of(last))
 }
 
-spec fn changed_by(step: Step) -> Int {
+pub spec fn changed_by(step: Step) -> Int {
   match step {
     :copy_block(_, to) => to
     :erase_block(block) => block
@@ -53,7 +53,7 @@ pub spec fn has_all_data(start: [Int?], device: [Int?], lost: Int?) -> Bool {
 }
 
 // A cut partway through a step may garble the block that it changes, so no data can depend on that.
-spec fn is_safe_step(start: [Int?], device: [Int?], step: Step) -> Bool {
+pub spec fn is_safe_step(start: [Int?], device: [Int?], step: Step) -> Bool {
   has_all_data(start, device, changed_by(step))
     and if step is :copy_block(_, to) { is_erased(device, to) }
 }
@@ -78,7 +78,7 @@ pub spec fn was_made(start: [Int?], device: [Int?], swap: SteppedSwap) -> Bool {
 }
 
 // Whether the first block that the swap copies onto is erased, and its others hold data.
-spec fn is_ready(device: [Int?], swap: SteppedSwap) -> Bool {
+pub spec fn is_ready(device: [Int?], swap: SteppedSwap) -> Bool {
   data_on(device, swap.from) is not none
     and if swap.spare is some(spare) {
       swap.from != swap.to and is_erased(device, spare) and data_on(device, swap.to) is not none

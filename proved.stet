@@ -6,12 +6,13 @@
 // coldswap.stet doesn't import this file, so its own `must be proved` doesn't reach these claims.
 must be proved
 
+import ./batch_model { is_safe_run }
 import ./coldswap {
-  FreeBlockHoldsData, Plan, PastSwap, Policy, SkipReason, SteppedPlan, Ticks, UnknownBlock,
+  FreeBlockHoldsData, Plan, PastSwap, Policy, SkipReason, Step, SteppedPlan, Ticks, UnknownBlock,
   UnknownFreeBlock, has_rested, names_only_known_blocks,
 }
 import ./flash_model {
-  after_swaps, device_with, free_count, has_all_data, is_safe_at_every_step, was_made,
+  after_steps, after_swaps, device_with, free_count, has_all_data, is_safe_at_every_step, was_made,
 }
 import ./spares
 import ./steps { involves }
@@ -297,6 +298,35 @@ pub fn plan_for_device(
     coldswap.plan_in_steps(erase_counts, block => ages[block], free_blocks, history, now, policy)
   proof flash_model.swaps_are_safe(start, plan.swaps)
   plan
+}
+
+// What a plan's batch does to the same device.
+pub fn batch_for_device(
+  erase_counts: [u32],
+  ages: [Ticks?],
+  free_blocks: [Int],
+  history: [PastSwap],
+  now: Ticks,
+  policy: Policy,
+) -> List<Step> {
+  require ages.size == erase_counts.size
+  spec start = device_with(erase_counts.size, free_blocks)
+
+  // Wherever it's cut off, all data is whole on some block, and no copy is onto data.
+  claim if succeeds { is_safe_run(start, start, result) }
+
+  // It leaves the device just as running one swap at a time does.
+  claim if succeeds {
+    after_steps(start, result) == after_swaps(
+      start,
+      plan_for_device(erase_counts, ages, free_blocks, history, now, policy).swaps,
+    )
+  }
+
+  plan = plan_for_device(erase_counts, ages, free_blocks, history, now, policy)
+  proof batch_model.batch_is_safe(start, plan.swaps)
+  proof flash_model.swaps_are_safe(start, plan.swaps)
+  plan.batch()
 }
 
 // A plan in steps follows what `plan` would do on an unlimited budget, which is the second result.
