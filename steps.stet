@@ -135,15 +135,37 @@ pub spec fn are_on_device(swaps: [SteppedSwap], block_count: Int) -> Bool {
   }
 }
 
+// How many of the move's two steps are this one.
+spec fn Move.count_of(self, step: Step) -> Int {
+  Int(step == :copy_block(@from, @to)) + Int(step == :erase_block(@from))
+}
+
+proof fn round_has_each_step(moves: [Move], step: Step) {
+  claim round_of(moves).count_of(step) == moves.sum(move => move.count_of(step))
+}
+
+proof fn moves_have_each_step(swaps: [SteppedSwap], step: Step) {
+  claim displaced_moves_of(swaps).sum(move => move.count_of(step))
+      + cold_moves_of(swaps).sum(move => move.count_of(step))
+    == swaps.sum(swap => steps_of(swap).count_of(step))
+
+  if swaps.size > 0 { moves_have_each_step(swaps[..swaps.size - 1], step) }
+}
+
 pub proof fn batch_has_each_step(swaps: [SteppedSwap], step: Step) {
   claim batch_of(swaps).count_of(step) == swaps.sum(swap => steps_of(swap).count_of(step))
 
-  if swaps.size > 0 { batch_has_each_step(swaps[..swaps.size - 1], step) }
+  // Counting move by move keeps this proof quick and steady.
+  round_has_each_step(displaced_moves_of(swaps), step)
+  round_has_each_step(cold_moves_of(swaps), step)
+  moves_have_each_step(swaps, step)
 }
 
 pub proof fn batch_has_each_erase(swaps: [SteppedSwap]) {
   claim batch_of(swaps).count(step => step is :erase_block(_))
     == swaps.sum(swap => steps_of(swap).count(step => step is :erase_block(_)))
 
-  if swaps.size > 0 { batch_has_each_erase(swaps[..swaps.size - 1]) }
+  // Each swap has one erase, and one more if it has a spare.
+  prove swaps.sum(swap => steps_of(swap).count(step => step is :erase_block(_)))
+    == swaps.size + swaps.count(swap => swap.spare is not none)
 }
