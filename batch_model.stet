@@ -67,12 +67,12 @@ proof fn round_is_safe(start: [Int?], device: [Int?], moves: [Move]) {
   claim has_all_data(start, end, none)
 
   prove every at, step in run { is_safe_step(start, after_steps(device, run[..at]), step) } by {
+    // The steps before this one leave the device partway through the round.
     round_gets_partway(device, moves, at)
     next_step_is_safe(start, device, after_steps(device, run[..at]), moves, at)
   }
 
   round_gets_partway(device, moves, run.size)
-  prove run[..run.size] == run
 }
 
 proof fn runs_join(start: [Int?], first: [Step], second: [Step]) {
@@ -83,15 +83,7 @@ proof fn runs_join(start: [Int?], first: [Step], second: [Step]) {
   claim after_steps(start, first + second) == after_steps(halfway, second)
   claim is_safe_run(start, start, first + second)
 
-  if second.size > 0 {
-    earlier = second[..second.size - 1]
-    prove every at in 0..earlier.size { earlier[..at] == second[..at] }
-    runs_join(start, first, earlier)
-    prove (first + second)[..first.size + earlier.size] == first + earlier
-    prove every at in 0..first.size + earlier.size {
-      (first + second)[..at] == (first + earlier)[..at]
-    }
-  }
+  if second.size > 0 { runs_join(start, first, second[..second.size - 1]) }
 }
 
 proof fn displaced_moves_are_apart(swaps: [SteppedSwap]) {

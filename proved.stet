@@ -325,7 +325,6 @@ pub fn batch_for_device(
 
   plan = plan_for_device(erase_counts, ages, free_blocks, history, now, policy)
   proof batch_model.batch_is_safe(start, plan.swaps)
-  proof flash_model.swaps_are_safe(start, plan.swaps)
   plan.batch()
 }
 
