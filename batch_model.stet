@@ -2,7 +2,7 @@
 // never compiled.
 
 import ./flash_model {
-  after_steps, changed_by, data_on, has_all_data, is_erased, is_ready, is_safe_step, was_made,
+  after_steps, data_on, has_all_data, is_erased, is_ready, is_safe_step, was_made,
 }
 import ./steps {
   Move, Step, SteppedSwap, are_disjoint, batch_of, cold_moves_of, displaced_moves_of, involves,

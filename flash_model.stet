@@ -28,7 +28,7 @@ pub spec fn after_swaps(device: [Int?], swaps: [SteppedSwap]) -> [Int?] {
   after_steps(after_swaps(device, swaps[..swaps.size - 1]), steps_of(last))
 }
 
-pub spec fn changed_by(step: Step) -> Int {
+spec fn changed_by(step: Step) -> Int {
   match step {
     :copy_block(_, to) => to
     :erase_block(block) => block
