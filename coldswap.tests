@@ -36,6 +36,18 @@ test "by default, equally worn blocks aren't swapped" {
   expect plan([7, 7], block => ages[block], [], 0, Policy { cooldown: 0, budget: 9 }).swaps == []
 }
 
+fn plan_for(wear: [u32], write_ages: [Ticks]) -> Plan {
+  plan(wear, block => write_ages[block], [], 20_000, Policy { cooldown: 0, budget: 10 })
+}
+
+test "data only displaces data that's at most half as old" {
+  expect plan_for([10, 900], [500, 250]).swaps == [Swap { from: 0, to: 1 }]
+  expect plan_for([10, 900], [500, 251])
+    == Plan { swaps: [], skip_reasons: [:no_partner, :already_worn] }
+  expect plan_for([10, 900, 800], [500, 300, 5])
+    == Plan { swaps: [Swap { from: 0, to: 2 }], skip_reasons: [none, :already_worn, none] }
+}
+
 test "cold data that's already on a worn block leaves the budget to data that's parked" {
   policy = Policy { cooldown: 0, budget: 1 }
   write_ages: List<Ticks> = [500, 400, 1]

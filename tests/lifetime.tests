@@ -1,0 +1,99 @@
+// Runs plans for a long time on devices that the swaps could wear out sooner.
+import coldswap { PastSwap, Policy, Ticks }
+
+type Planning = plain | in_steps
+
+type Device {
+  erase_counts: List<u32>,
+  // The piece of data on each block, or none if it's free.
+  pieces: List<Int?>,
+  // The block that each piece is on, and when the piece was last written.
+  block_of: List<Int>,
+  written_at: List<Ticks>,
+  history: List<PastSwap> = [],
+}
+
+// Each piece starts on the block of the same number, and the blocks after those are free.
+fn Device.new(take erase_counts: List<u32>, take written_at: List<Ticks>) -> Device {
+  pieces = List.filled_by(erase_counts.size, block => {
+    if block < written_at.size { some(block) } else { none }
+  })
+
+  Device {
+    erase_counts,
+    pieces,
+    block_of: List.filled_by(written_at.size, piece => piece),
+    written_at,
+  }
+}
+
+fn Device.age_of(self, block: Int, now: Ticks) -> Ticks {
+  if @pieces[block] is some(piece) { now - @written_at[piece] } else { 0 }
+}
+
+fn Device.put(edit self, piece: Int?, block: Int) {
+  @pieces[block] = piece
+  if piece is some(moved) { @block_of[moved] = block }
+}
+
+// Makes and records each swap of one plan, and returns how many there were.
+fn Device.level(edit self, planning: Planning, now: Ticks, policy: Policy) -> Int {
+  @history.retain(past => past.is_cooling_down(now, policy.cooldown))
+  match planning {
+    :plain => @swap_plainly(now, policy)
+    :in_steps => @swap_in_steps(now, policy)
+  }
+}
+
+fn Device.swap_plainly(edit self, now: Ticks, policy: Policy) -> Int {
+  plan = coldswap.plan(@erase_counts, block => @age_of(block, now), @history, now, policy)
+  for swap in plan.swaps {
+    displaced = @pieces[swap.to]
+    @put(@pieces[swap.from], swap.to)
+    @put(displaced, swap.from)
+    @erase_counts[swap.from] += 1
+    @erase_counts[swap.to] += 1
+    @history.push(PastSwap { swap, at: now })
+  }
+
+  plan.swaps.size
+}
+
+fn Device.swap_in_steps(edit self, now: Ticks, policy: Policy) -> Int {
+  free_blocks = List.filled_by(@pieces.size, block => block).filter(block => @pieces[block] is none)
+  plan = coldswap.plan_in_steps(
+    @erase_counts,
+    block => @age_of(block, now),
+    free_blocks,
+    @history,
+    now,
+    policy,
+  )
+  for step in plan.batch() {
+    match step {
+      :copy_block(from, to) => @put(@pieces[from], to)
+      :erase_block(block) => {
+        @pieces[block] = none
+        @erase_counts[block] += 1
+      }
+    }
+  }
+
+  for swap in plan.swaps { @history.push(PastSwap.of(swap, now)) }
+  plan.swaps.size
+}
+
+test "plans in steps soon stop on a device that's never written to" {
+  var device =
+    Device(List.filled_by(1_024, block => u32(block % 10)), List.filled_by(768, piece => piece))
+  var swap_count = 0, last_swap_at = 0
+  for now in 1_034..31_034 {
+    made = device.level(:in_steps, now, Policy { cooldown: 100, budget: 1 })
+    swap_count += made
+    if made > 0 { last_swap_at = now }
+  }
+
+  expect 1_100 <= swap_count <= 1_300
+  expect last_swap_at <= 5_000
+  expect device.erase_counts.all(erases => erases <= 10)
+}
