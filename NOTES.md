@@ -1,10 +1,11 @@
 # Notes
 
 ## Open questions
+- **Should a more worn block be left out of the range of wear once its data is over half as old as that on each median block?** Today its data has to be at least as old, and the owner has said that this stays. But data only displaces data that's at most half as old, so a far more worn block whose data is nearly the oldest can never be given the oldest. It stays in the range, all the other blocks fall in the lower half, and the oldest data hops between them and takes the swaps. With erase counts [100, 115, 120, 40000], ages [900, 1000, 5, 999] and a budget of 1, the swap is 1 to 2 today, and would be 0 to 2.
 - **Is a batch of two rounds right for a plan that has a spare?** A batch was asked for with all of its copies before all of its erases, so that the map is saved once. But a swap with a spare has to erase its target before it copies onto it, so that order would break rule 7 and destroy the cold data. Rule 7 is kept: such a plan's batch has two rounds of copies and erases, and the map is saved twice. The steps are in the order of their swaps within each round, and not across the two, since that would take one more save for each spare. One round for every plan would need a way to plan with no spares, which gives different swaps.
 
 ## Rules that must always hold
-These hold for both ways of planning, and a spare is part of its swap.
+These hold for both ways of planning, and a spare is part of its swap. README.md says which swaps are useful.
 1. No block is in more than one swap of a plan.
 2. A block that was swapped within its cooldown is never moved, not even back to where it was, and is in no step.
 3. Cold data is never sent onto a block that is less worn than the one it leaves.
@@ -15,6 +16,7 @@ These hold for both ways of planning, and a spare is part of its swap.
 8. After all of a plan's steps, as many blocks are free as before.
 9. A plan's batch has every step of the plan exactly once, and no other step.
 10. A batch costs just the number of erases that its plan says it does.
+11. With a gap of at least 1 and the clock running, a device that's never written to gets only finitely many swaps.
 
 ## Other rules
 - Of two blocks with equally old data, the less worn one is moved first. Of two equally worn targets, the one with newer data is used first. Any tie that's left goes to the lower block number.

@@ -47,7 +47,7 @@ pub fn pair_up(erase_counts: [u32], ages: [Ticks?], limits: Limits) -> List<Swap
     invariant every k in next_target..targets.size { not is_paired[targets[k].block] }
     invariant every k in 0..next_target {
       is_paired[targets[k].block]
-        or every later in at..sources.size { targets[k].age >= sources[later].age }
+        or every later in at..sources.size { 2 * targets[k].age > sources[later].age }
     }
 
     // A source was only passed over if no free block could take its data.
@@ -59,13 +59,14 @@ pub fn pair_up(erase_counts: [u32], ages: [Ticks?], limits: Limits) -> List<Swap
       }
     }
 
+    if source.age == 0 { break }
     if is_paired[source.block] or source.erase_count > limits.max_source_wear { continue }
 
     // Later sources are no colder, so a target whose data is too old for this one is too old for
     // all of them. That also passes over each block that has been a source.
-    while next_target < targets.size and targets[next_target].age >= source.age {
+    while next_target < targets.size and targets[next_target].age > source.age / 2 {
       invariant every k in 0..next_target {
-        is_paired[targets[k].block] or targets[k].age >= source.age
+        is_paired[targets[k].block] or 2 * targets[k].age > source.age
       }
 
       next_target += 1
@@ -175,8 +176,8 @@ pub spec fn share_no_block(swaps: [Swap]) -> Bool {
   }
 }
 
-// A swap is useful if it sends older data from a lightly worn block to one that's more worn by at
-// least the gap.
+// A swap is useful if it sends data from a lightly worn block to one that's more worn by at least
+// the gap, and whose data is at most half as old. Data of age 0 is never sent.
 pub spec fn is_useful(
   erase_counts: [u32],
   ages: [Ticks?],
@@ -186,7 +187,8 @@ pub spec fn is_useful(
 ) -> Bool {
   0 <= from < erase_counts.size
     and 0 <= to < erase_counts.size
-    and 0 <= age_at(ages, to) < age_at(ages, from)
+    and age_at(ages, from) > 0
+    and 0 <= 2 * age_at(ages, to) <= age_at(ages, from)
     and erase_counts[to] >= erase_counts[from] + limits.min_wear_gap
     and erase_counts[from] <= limits.max_source_wear
 }

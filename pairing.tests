@@ -17,6 +17,16 @@ test "cold data that's already on the most worn block stays, and doesn't hold up
 
 test "data never displaces data that's just as old" {
   expect pair_up([10, 900], [500, 500], with_gap(1)) == []
+  expect pair_up([10, 900], [0, 0], with_gap(each(0, 1))) == []
+}
+
+test "half of an odd age is rounded down" {
+  expect pair_up([10, 900], [1, 0], with_gap(1)) == [swap_of(0, 1)]
+  expect pair_up([10, 900], [3, 2], with_gap(1)) == []
+
+  oldest = Int.max_value()
+  expect pair_up([10, 900], [oldest, oldest / 2], with_gap(1)) == [swap_of(0, 1)]
+  expect pair_up([10, 900], [oldest, oldest / 2 + 1], with_gap(1)) == []
 }
 
 test "a block with no age is neither a source nor a target" {
@@ -72,7 +82,8 @@ fn plain_pair_up(erase_counts: [u32], ages: [Ticks?], limits: Limits) -> List<Sw
         to_age = ages[to] else continue
         from_wear = Int(erase_counts[from])
         to_wear = Int(erase_counts[to])
-        if from_age > to_age
+        if from_age > 0
+            and from_age >= 2 * i128(to_age)
             and to_wear >= from_wear + limits.min_wear_gap
             and from_wear <= limits.max_source_wear {
           choices.push(((-from_age, from_wear, from), (-to_wear, to_age, to), Swap { from, to }))

@@ -91,7 +91,8 @@ fn Request.choose_swaps(self, movable: [Int], midpoint: Int, budget: Int) -> Lis
   while swaps.size < budget {
     unpaired = movable.filter(block => not is_in(swaps, block))
     useful = unpaired.flat_map(from => unpaired.map(to => Swap { from, to })).filter(swap => {
-      @age(swap.from) > @age(swap.to)
+      @age(swap.from) > 0
+        and @age(swap.from) >= 2 * i128(@age(swap.to))
         and @wear(swap.from) <= midpoint
         and @wear(swap.to) - @wear(swap.from) >= @policy.min_wear_gap
     })
