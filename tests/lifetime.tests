@@ -36,6 +36,11 @@ fn Device.put(edit self, piece: Int?, block: Int) {
   if piece is some(moved) { @block_of[moved] = block }
 }
 
+fn Device.rewrite(edit self, piece: Int, now: Ticks) {
+  @erase_counts[@block_of[piece]] += 1
+  @written_at[piece] = now
+}
+
 // Makes and records each swap of one plan, and returns how many there were.
 fn Device.level(edit self, planning: Planning, now: Ticks, policy: Policy) -> Int {
   @history.retain(past => past.is_cooling_down(now, policy.cooldown))
@@ -96,4 +101,31 @@ test "plans in steps soon stop on a device that's never written to" {
   expect 1_100 <= swap_count <= 1_300
   expect last_swap_at <= 5_000
   expect device.erase_counts.all(erases => erases <= 10)
+}
+
+// A new, full device of 256 blocks rewrites one piece in each of a million ticks. Returns its erase
+// counts, and how many swaps it made.
+fn run_new_device(policy: Policy, piece_at: fn(Ticks) -> Int) -> (List<u32>, Int) {
+  var device = Device(List.filled(256, u32(0)), List.filled_by(256, piece => piece))
+  var swap_count = 0
+  for now in 256..1_000_256 {
+    device.rewrite(piece_at(now), now)
+    if now % 50 == 0 { swap_count += device.level(:plain, now, policy) }
+  }
+
+  (device.erase_counts, swap_count)
+}
+
+test "a device whose hot data shifts from file to file is leveled" {
+  policy = Policy { cooldown: 500, budget: 2, min_wear_gap: 50 }
+  (erase_counts, _) = run_new_device(policy, now => now / 200 % 24 * 8 + now % 8)
+  by_wear = erase_counts.sorted()
+  expect by_wear[255] <= 4_050 and by_wear[0] >= 3_850
+}
+
+test "a device whose data is all rewritten evenly gets no swaps" {
+  policy = Policy { cooldown: 0, budget: 1 }
+  (erase_counts, swap_count) = run_new_device(policy, now => now % 256)
+  expect erase_counts.max() == 3_907 and erase_counts.min() == 3_906
+  expect swap_count == 0
 }
