@@ -47,6 +47,9 @@ pub data Policy {
   budget: Budget,
   // How many more erases a block must have had than the one whose cold data it takes.
   min_wear_gap: u32 = 1,
+  // The least age of a swap's cold data. Choose it above the longest time that data in use goes
+  // between rewrites. Newer data can still be displaced from a target.
+  min_age: Ticks = 0,
 }
 
 pub type SkipReason =

@@ -44,6 +44,11 @@ pub fn plan_with_ages(
     is_most_urgent_first(erase_counts, movable, limits, result.swaps)
   }
 
+  // Data that's newer than the least age is never a swap's cold data.
+  claim if succeeds {
+    every swap in result.swaps { age_at(ages, swap.from) >= policy.min_age }
+  }
+
   // No budget is left unused while a useful swap remains.
   claim if succeeds and result.swaps.size < policy.budget {
     pairing.leaves_nothing_useful(erase_counts, movable, limits, result.swaps)
@@ -342,6 +347,11 @@ pub fn plan_in_both_ways(
     result.0.swaps.size <= result.1.swaps.size and every i, swap in result.0.swaps {
       swap.from == result.1.swaps[i].from and swap.to == result.1.swaps[i].to
     }
+  }
+
+  // So its cold data is never newer than the least age either.
+  claim if succeeds {
+    every swap in result.0.swaps { age_at(ages, swap.from) >= policy.min_age }
   }
 
   // It only stops short of both that and the budget if every usable block is taken.

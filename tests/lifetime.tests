@@ -1,5 +1,6 @@
 // Runs plans for a long time on devices that the swaps could wear out sooner.
 import coldswap { PastSwap, Policy, Ticks }
+import random
 
 type Planning = plain | in_steps
 
@@ -117,15 +118,60 @@ fn run_new_device(policy: Policy, piece_at: fn(Ticks) -> Int) -> (List<u32>, Int
 }
 
 test "a device whose hot data shifts from file to file is leveled" {
-  policy = Policy { cooldown: 500, budget: 2, min_wear_gap: 50 }
+  policy = Policy { cooldown: 500, budget: 2, min_wear_gap: 50, min_age: 5_000 }
   (erase_counts, _) = run_new_device(policy, now => now / 200 % 24 * 8 + now % 8)
   by_wear = erase_counts.sorted()
   expect by_wear[255] <= 4_050 and by_wear[0] >= 3_850
 }
 
 test "a device whose data is all rewritten evenly gets no swaps" {
-  policy = Policy { cooldown: 0, budget: 1 }
+  policy = Policy { cooldown: 0, budget: 1, min_age: 5_000 }
   (erase_counts, swap_count) = run_new_device(policy, now => now % 256)
   expect erase_counts.max() == 3_907 and erase_counts.min() == 3_906
   expect swap_count == 0
+}
+
+test "a device whose writes are evenly random gets no swaps" {
+  var rng = random.new(1)
+  policy = Policy { cooldown: 500, budget: 2, min_wear_gap: 50, min_age: 5_000 }
+  (_, swap_count) = run_new_device(policy, _ => rng.below(256))
+  expect swap_count == 0
+}
+
+// Files take turns to be written. Any other data is never rewritten.
+data Workload { file_count: Int, file_size: Int, turn: Int, cold_count: Int, free_count: Int }
+
+fn Workload.most_wear(self, planning: Planning, policy: Policy) -> u32 {
+  piece_count = @file_count * @file_size + @cold_count
+  var device =
+    Device(List.filled(piece_count + @free_count, u32(0)), List<Ticks>.filled(piece_count, 0))
+  for now in 0..1_000 * piece_count {
+    device.rewrite(now / @turn % @file_count * @file_size + now % @file_size, now)
+    if now % 50 == 0 { _ = device.level(planning, now, policy) }
+  }
+
+  device.erase_counts.max() else panic("a device has blocks")
+}
+
+test "with a least age above the time between rewrites, swaps don't wear the worst block more" {
+  var rng = random.new(each(0..60))
+  file_size = 1 + rng.below(4)
+  workload = Workload {
+    file_count: 2 + rng.below(15),
+    file_size,
+    turn: file_size * (1 + rng.below(25)),
+    cold_count: 8 * rng.below(3),
+    free_count: rng.below(5),
+  }
+
+  policy = Policy {
+    cooldown: rng.below(500),
+    budget: 1 + rng.below(2),
+    min_wear_gap: u32(1 + 49 * rng.below(2)),
+    min_age: workload.file_count * workload.turn + 1,
+  }
+
+  planning = each(Planning.all)
+  expect workload.most_wear(planning, policy)
+    <= workload.most_wear(planning, Policy { ..policy, budget: 0 })
 }
