@@ -17,6 +17,7 @@ These hold for both ways of planning, and a spare is part of its swap. README.md
 9. A plan's batch has every step of the plan exactly once, and no other step.
 10. A batch costs just the number of erases that its plan says it does.
 11. With a gap of at least 1 and the clock running, a device that's never written to gets only finitely many swaps.
+12. Data that's newer than the least age is never a swap's cold data.
 
 ## Other rules
 - Of two blocks with equally old data, the less worn one is moved first. Of two equally worn targets, the one with newer data is used first. Any tie that's left goes to the lower block number.

@@ -503,6 +503,7 @@ fn limits_for(erase_counts: [u32], movable: [Ticks?], policy: Policy) -> Limits 
   Limits {
     max_source_wear: wear_range.midpoint(erase_counts, movable),
     min_wear_gap: policy.min_wear_gap,
+    min_age: policy.min_age,
   }
 }
 

@@ -8,7 +8,7 @@ pub type Ticks = Int where it >= 0
 pub data Swap { from: Int, to: Int }
 
 // What a swap has to meet to be worth its two erases.
-pub data Limits { max_source_wear: u32, min_wear_gap: u32 }
+pub data Limits { max_source_wear: u32, min_wear_gap: u32, min_age: Ticks }
 
 type Candidate { block: Size, erase_count: u32, age: Ticks }
 
@@ -59,7 +59,7 @@ pub fn pair_up(erase_counts: [u32], ages: [Ticks?], limits: Limits) -> List<Swap
       }
     }
 
-    if source.age == 0 { break }
+    if source.age == 0 or source.age < limits.min_age { break }
     if is_paired[source.block] or source.erase_count > limits.max_source_wear { continue }
 
     // Later sources are no colder, so a target whose data is too old for this one is too old for
@@ -177,7 +177,8 @@ pub spec fn share_no_block(swaps: [Swap]) -> Bool {
 }
 
 // A swap is useful if it sends data from a lightly worn block to one that's more worn by at least
-// the gap, and whose data is at most half as old. Data of age 0 is never sent.
+// the gap, and whose data is at most half as old. The data has to have the least age, and more
+// than 0.
 pub spec fn is_useful(
   erase_counts: [u32],
   ages: [Ticks?],
@@ -188,6 +189,7 @@ pub spec fn is_useful(
   0 <= from < erase_counts.size
     and 0 <= to < erase_counts.size
     and age_at(ages, from) > 0
+    and age_at(ages, from) >= limits.min_age
     and 0 <= 2 * age_at(ages, to) <= age_at(ages, from)
     and erase_counts[to] >= erase_counts[from] + limits.min_wear_gap
     and erase_counts[from] <= limits.max_source_wear

@@ -3,7 +3,7 @@ import random
 fn swap_of(from: Int, to: Int) -> Swap { Swap { from, to } }
 
 fn with_gap(min_wear_gap: u32) -> Limits {
-  Limits { max_source_wear: u32.max_value(), min_wear_gap }
+  Limits { max_source_wear: u32.max_value(), min_wear_gap, min_age: 0 }
 }
 
 test "the coldest data goes to the most worn block, and the next coldest to the next" {
@@ -59,9 +59,9 @@ test "there's nothing to pair with fewer than two blocks" {
 }
 
 test "data only leaves a block that's within the limit on wear" {
-  expect pair_up([800, 10, 900], [500, 400, 1], Limits { max_source_wear: 800, min_wear_gap: 1 })
+  expect pair_up([800, 10, 900], [500, 400, 1], Limits { ..with_gap(1), max_source_wear: 800 })
     == [swap_of(0, 2)]
-  expect pair_up([800, 10, 900], [500, 400, 1], Limits { max_source_wear: 799, min_wear_gap: 1 })
+  expect pair_up([800, 10, 900], [500, 400, 1], Limits { ..with_gap(1), max_source_wear: 799 })
     == [swap_of(1, 2)]
 }
 
@@ -83,6 +83,7 @@ fn plain_pair_up(erase_counts: [u32], ages: [Ticks?], limits: Limits) -> List<Sw
         from_wear = Int(erase_counts[from])
         to_wear = Int(erase_counts[to])
         if from_age > 0
+            and from_age >= limits.min_age
             and from_age >= 2 * i128(to_age)
             and to_wear >= from_wear + limits.min_wear_gap
             and from_wear <= limits.max_source_wear {
@@ -104,8 +105,9 @@ test "it agrees with the model where many blocks tie" (
   blocks: List<(Few, Few?)>,
   max_source_wear: Few,
   min_wear_gap: Few,
+  min_age: Few,
 ) {
-  limits = Limits { max_source_wear, min_wear_gap }
+  limits = Limits { max_source_wear, min_wear_gap, min_age }
   erase_counts: List<u32> = blocks.map(((erase_count, _)) => erase_count)
   ages: List<Ticks?> = blocks.map(((_, age)) => age.map(ticks => Ticks(ticks)))
   expect pair_up(erase_counts, ages, limits) == plain_pair_up(erase_counts, ages, limits)
@@ -119,7 +121,7 @@ test "it agrees with the model on any numbers" (blocks: List<(u32, Ticks?)>, lim
 
 test "it agrees with the model on a device of 200 blocks" {
   var rng = random.new(each(1, 2, 3))
-  limits = Limits { max_source_wear: each(20, 40), min_wear_gap: 5 }
+  limits = Limits { max_source_wear: each(20, 40), min_wear_gap: 5, min_age: each(0, 30) }
   erase_counts = List.filled_by(200, _ => u32(rng.below(40)))
   ages: List<Ticks?> = List.filled_by(200, _ => some(rng.below(40)))
   expect pair_up(erase_counts, ages, limits) == plain_pair_up(erase_counts, ages, limits)

@@ -29,7 +29,11 @@ pub fn plan_with_ages(
   require ages.size == erase_counts.size
   spec movable = ages_of_rested(ages, history, now, policy.cooldown)
   spec midpoint = wear_range.midpoint(erase_counts, movable)
-  spec limits = Limits { max_source_wear: midpoint, min_wear_gap: policy.min_wear_gap }
+  spec limits = Limits {
+    max_source_wear: midpoint,
+    min_wear_gap: policy.min_wear_gap,
+    min_age: policy.min_age,
+  }
 
   claim never panics
   claim terminates

@@ -79,6 +79,42 @@ test "a tie for the spare goes to the higher block, however the blocks are liste
   expect request.plan().swaps == [with_spare, onto_free]
 }
 
+fn with_least_age(min_age: Ticks) -> Request {
+  Request { now: 20_000, policy: Policy { cooldown: 0, budget: 10, min_age } }
+}
+
+test "data may move once it has the least age, and may displace newer data" {
+  request = with_least_age(400)
+  expect request.plan().swaps == [with_spare, onto_free]
+  expect request.plain_plan().swaps == [Swap { from: 0, to: 1 }, Swap { from: 2, to: 3 }]
+}
+
+test "data that's newer than the least age stays, for one of the usual reasons" {
+  request = with_least_age(401)
+  expect request.plan() == SteppedPlan {
+    swaps: [with_spare],
+    skip_reasons: [none, none, :no_partner, :already_worn, none],
+  }
+
+  expect request.plain_plan() == Plan {
+    swaps: [Swap { from: 0, to: 1 }],
+    skip_reasons: [none, none, :no_partner, :already_worn, :no_partner],
+  }
+}
+
+test "if no data has the least age there are no swaps, and the range of wear is the same" {
+  request = with_least_age(each(501, Int.max_value()))
+  skip_reasons: List<SkipReason?> = [
+    :no_partner,
+    :already_worn,
+    :no_partner,
+    :already_worn,
+    :no_partner,
+  ]
+  expect request.plan() == SteppedPlan { swaps: [], skip_reasons }
+  expect request.plain_plan() == Plan { swaps: [], skip_reasons }
+}
+
 fn after_first_swap(now: Ticks, take ages: List<Ticks?>) -> Request {
   Request {
     erase_counts: [11, 901, 20, 800, 30],

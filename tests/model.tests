@@ -92,6 +92,7 @@ fn Request.choose_swaps(self, movable: [Int], midpoint: Int, budget: Int) -> Lis
     unpaired = movable.filter(block => not is_in(swaps, block))
     useful = unpaired.flat_map(from => unpaired.map(to => Swap { from, to })).filter(swap => {
       @age(swap.from) > 0
+        and @age(swap.from) >= @policy.min_age
         and @age(swap.from) >= 2 * i128(@age(swap.to))
         and @wear(swap.from) <= midpoint
         and @wear(swap.to) - @wear(swap.from) >= @policy.min_wear_gap
@@ -164,6 +165,7 @@ fn draw_request(edit rng: random.Rng, block_count: Size, spread: Int) -> Request
     cooldown: rng.below(4),
     budget: rng.below(block_count / 2 + 2),
     min_wear_gap: u32(rng.below(3)),
+    min_age: if rng.below(3) == 0 { rng.below(spread + 1) } else { 0 },
   }
 
   Request { erase_counts, ages, history, now: 8, policy }
