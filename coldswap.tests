@@ -74,6 +74,23 @@ test "free blocks that were never erased don't make the others look worn" {
   expect planned.swaps == [Swap { from: 0, to: 1 }]
 }
 
+fn plan_with_fresh_block(age: Ticks) -> Plan {
+  plan_for([900, 2900, 2900, 2900, 2900, 2000, 2000], [age, 12, 12, 12, 12, 20_000, 20_000])
+}
+
+test "a fresh block with hot data doesn't make the cold data look already worn" {
+  expect plan_with_fresh_block(each(12, 13)) == Plan {
+    swaps: [Swap { from: 5, to: 1 }, Swap { from: 6, to: 2 }],
+    skip_reasons: [:no_partner, none, none, :already_worn, :already_worn, none, none],
+  }
+}
+
+test "a fresh block goes ahead of the rest once its data is over half as old as theirs" {
+  expect plan_with_fresh_block(10_000).swaps
+    == [Swap { from: 5, to: 1 }, Swap { from: 6, to: 2 }, Swap { from: 0, to: 3 }]
+  expect plan_with_fresh_block(10_001).swaps == [Swap { from: 0, to: 1 }]
+}
+
 test "a block with no age is left alone" {
   planned = plan(erase_counts, block => if block == 1 { none } else { ages[block] }, [], 0, Policy {
     cooldown: 0,

@@ -1,4 +1,4 @@
-// Runs plans for a long time on devices that the swaps could wear out sooner.
+// Runs plans for a long time on devices that the swaps could wear out sooner, or fail to level.
 import coldswap { PastSwap, Policy, Ticks }
 import random
 
@@ -174,4 +174,16 @@ test "with a least age above the time between rewrites, swaps don't wear the wor
   planning = each(Planning.all)
   expect workload.most_wear(planning, policy)
     <= workload.most_wear(planning, Policy { ..policy, budget: 0 })
+}
+
+test "one fresh block doesn't stop a device being leveled, when most of its data is hot" {
+  var device = Device([u32(0)] + List.filled(63, u32(2_000)), List<Ticks>.filled(64, 0))
+  policy = Policy { cooldown: 48, budget: 2, min_wear_gap: 50 }
+  for day in 1..=999 {
+    for piece in 0..40 { device.rewrite(piece, 24 * day) }
+    _ = device.level(:plain, 24 * day + 12, policy)
+  }
+
+  by_wear = device.erase_counts[1..].sorted()
+  expect by_wear[0] >= 2_600 and by_wear[62] <= 2_660
 }
