@@ -31,6 +31,18 @@ pub fn midpoint(erase_counts: [u32], ages: [Ticks?]) -> u32 {
     }
   }
 
+  // Blocks with much newer data never make colder data count as already worn, unless it's on a
+  // block that's more worn than the median.
+  claim if median_wear(erase_counts, ages) is some(median) {
+    every block in 0..ages.size {
+      if age_at(ages, block) >= 0 and result < erase_counts[block] <= median {
+        any other in 0..ages.size {
+          erase_counts[other] <= result and 2 * age_at(ages, other) > age_at(ages, block)
+        }
+      }
+    }
+  }
+
   pairing.wear_midpoint(erase_counts, without_settled(erase_counts, ages))
 }
 
