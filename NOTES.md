@@ -2,6 +2,7 @@
 
 ## Open questions
 - **Should a more worn block be left out of the range of wear once its data is over half as old as that on each median block?** Today its data has to be at least as old, and the owner has said that this stays. But data only displaces data that's at most half as old, so a far more worn block whose data is nearly the oldest can never be given the oldest. It stays in the range, all the other blocks fall in the lower half, and the oldest data hops between them and takes the swaps. With erase counts [100, 115, 120, 40000], ages [900, 1000, 5, 999] and a budget of 1, the swap is 1 to 2 today, and would be 0 to 2.
+- **Should a less worn block be left out of the range when its data is cold too?** It's left out whenever another block that's no more worn than the median holds data twice as old. The older data can then take every swap, as in the first kind of device that README.md says may not be leveled. In tests/wear.tests, such a device with a gap of 1 ends up to 2,143 erases apart.
 - **Is a batch of two rounds right for a plan that has a spare?** A batch was asked for with all of its copies before all of its erases, so that the map is saved once. But a swap with a spare has to erase its target before it copies onto it, so that order would break rule 7 and destroy the cold data. Rule 7 is kept: such a plan's batch has two rounds of copies and erases, and the map is saved twice. The steps are in the order of their swaps within each round, and not across the two, since that would take one more save for each spare. One round for every plan would need a way to plan with no spares, which gives different swaps.
 
 ## Rules that must always hold
@@ -22,7 +23,7 @@ These hold for both ways of planning, and a spare is part of its swap. README.md
 ## Other rules
 - Of two blocks with equally old data, the less worn one is moved first. Of two equally worn targets, the one with newer data is used first. Any tie that's left goes to the lower block number.
 - The median wear is that of the blocks that aren't cooling down or unavailable, and whose data's age is above 0. If their number is even, it's the lower of the middle two. The median blocks are those that could be moved and have just that wear.
-- A block that's more worn than the median is left out of the range of wear if no median block holds older data. A less worn one is left out if its data is at most half as old as that on each median block, as a free block's always is. If there's no median, no block is left out.
+- A block that's more worn than the median is left out of the range of wear if no median block holds older data. A less worn one is left out if its data is at most half as old as the oldest on the movable blocks that are no more worn than the median, as a free block's always is. If there's no median, no block is left out.
 - A plan in steps has the first swaps that `plan` would give on an unlimited budget, and each takes one usable free block. That's its target if the target is listed as free. Otherwise it's a spare: the least worn one that no earlier swap took, or the higher numbered on a tie.
 - A batch ends with a round that copies each swap's cold data to its target, and then erases each source. If any swap has a spare, a round before that copies those swaps' targets to their spares, and then erases those targets. In each round, the copies are in the order of their swaps, and so are the erases.
 - A listed block that's cooling down isn't looked up, so it can't fail a plan for holding data. It isn't used either.
@@ -32,7 +33,7 @@ These hold for both ways of planning, and a spare is part of its swap. README.md
 The owner has settled these.
 - **The wear rule covers the cold data.** SPEC.md says that every swap sends data onto a block that is at least as worn as the one it leaves. The newer data that it displaces may go to a less worn block: the source, or a spare.
 - **Cold data only leaves a block in the lower half of the range of wear,** even if it's the coldest. Otherwise it would hop between worn blocks and take every swap.
-- **A block that holds the data that suits it is left out of the range of wear,** as above. The range stays as it is, though README.md names two kinds of device that may not be leveled.
+- **A block that holds the data that suits it is left out of the range of wear,** as above, though README.md names some kinds of device that may not be leveled.
 - **No swap is made only to wear a free block.**
 - **The default wear gap is 1,** so equally worn blocks aren't swapped unless the caller sets `min_wear_gap` to 0.
 - **A past swap that's dated after `now` is cooling down** until a full cooldown after that date, even if the cooldown is 0. The caller's clock may have been reset.

@@ -298,6 +298,7 @@ fn plan_steps_from_ages(
   spec can_move = movable_ages(ages, cooling_since)
   spec pairs = pairing.pair_up(erase_counts, can_move, limits_for(erase_counts, can_move, policy))
   spec all_swaps = spares.assign(pairs, erase_counts, is_usable)
+  claim are_disjoint(result.swaps)
   claim result.swaps == all_swaps.first_items(policy.budget)
   claim every block, reason in result.skip_reasons {
     (reason == :over_budget) == (involves(all_swaps, block) and not involves(result.swaps, block))
@@ -377,6 +378,7 @@ fn fit_to_budget(
 ) -> SteppedPlan {
   proved require are_disjoint(swaps) and are_on_device(swaps, plain_reasons.size)
   claim result.swaps == (old swaps).first_items(budget)
+  claim are_disjoint(result.swaps)
   claim result.skip_reasons.size == plain_reasons.size
   claim every block, reason in result.skip_reasons {
     if involves(result.swaps, block) {

@@ -62,33 +62,35 @@ fn without_settled(erase_counts: [u32], ages: [Ticks?]) -> List<Ticks?> {
 
   usual_wear = median_wear(erase_counts, ages) else return ages.list()
 
-  // These are the oldest and the newest data on the blocks whose wear is the median.
-  var oldest = 0, newest = Int.max_value()
-  for block, known_age in ages {
-    invariant every other in 0..block {
-      if has_wear(erase_counts, ages, other, usual_wear) { newest <= age_at(ages, other) <= oldest }
-    }
-
-    invariant oldest == 0 or any other in 0..block {
-      has_wear(erase_counts, ages, other, usual_wear) and age_at(ages, other) == oldest
-    }
-
-    invariant newest == Int.max_value() or any other in 0..block {
-      has_wear(erase_counts, ages, other, usual_wear) and age_at(ages, other) == newest
-    }
-
-    age = known_age else continue
-    if erase_counts[block] != usual_wear { continue }
-    oldest = max(oldest, age)
-    newest = min(newest, age)
-  }
-
+  oldest_at_median = oldest_between(erase_counts, ages, usual_wear, usual_wear)
+  oldest_up_to_median = oldest_between(erase_counts, ages, 0, usual_wear)
   List.filled_by(ages.size, block => {
     age = try ages[block]
-    if erase_counts[block] > usual_wear and age >= oldest { return none }
-    if erase_counts[block] < usual_wear and age <= newest / 2 { return none }
+    if erase_counts[block] > usual_wear and age >= oldest_at_median { return none }
+    if erase_counts[block] < usual_wear and age <= oldest_up_to_median / 2 { return none }
     some(age)
   })
+}
+
+// Returns the age of the oldest data on the blocks that have had from `least` to `most` erases, or
+// 0 if there's none.
+fn oldest_between(erase_counts: [u32], ages: [Ticks?], least: u32, most: u32) -> Ticks {
+  require ages.size == erase_counts.size
+  claim every block in 0..ages.size {
+    if has_wear(erase_counts, ages, block, least, most) { age_at(ages, block) <= result }
+  }
+
+  claim result == 0 or any block in 0..ages.size {
+    has_wear(erase_counts, ages, block, least, most) and age_at(ages, block) == result
+  }
+
+  var oldest: Ticks = 0
+  for block, known_age in ages {
+    age = known_age else continue
+    if least <= erase_counts[block] <= most { oldest = max(oldest, age) }
+  }
+
+  oldest
 }
 
 // Returns the median erase count of the blocks whose age is above 0, or the lower of the middle
@@ -119,17 +121,21 @@ fn median_wear(erase_counts: [u32], ages: [Ticks?]) -> u32? {
 // The claims are written in terms of these definitions, which are never compiled.
 
 // A block that's more worn than the median is settled if its data is at least as old as that on
-// each median block. One that's less worn is if its data is at most half as old.
+// each median block. One that's less worn is if its data is at most half as old as that on some
+// block that's no more worn than the median.
 spec fn is_settled(erase_counts: [u32], ages: [Ticks?], median: Int, block: Int) -> Bool {
   0 <= block < erase_counts.size
     and erase_counts[block] != median
-    and every other in 0..erase_counts.size {
-      if has_wear(erase_counts, ages, other, median) {
-        if erase_counts[block] > median {
+    and if erase_counts[block] > median {
+      every other in 0..erase_counts.size {
+        if has_wear(erase_counts, ages, other, median, median) {
           age_at(ages, block) >= age_at(ages, other)
-        } else {
-          2 * age_at(ages, block) <= age_at(ages, other)
         }
+      }
+    } else {
+      any other in 0..erase_counts.size {
+        has_wear(erase_counts, ages, other, 0, median)
+          and 2 * age_at(ages, block) <= age_at(ages, other)
       }
     }
 }
@@ -141,7 +147,9 @@ spec fn wear_in_use(erase_counts: [u32], ages: [Ticks?], end: Int) -> [u32] {
     .map(block => erase_counts.get(block) else 0)
 }
 
-// Whether the block has an age, and just this erase count.
-spec fn has_wear(erase_counts: [u32], ages: [Ticks?], block: Int, wear: Int) -> Bool {
-  0 <= block < erase_counts.size and age_at(ages, block) >= 0 and erase_counts[block] == wear
+// Whether the block has an age, and from `least` to `most` erases.
+spec fn has_wear(erase_counts: [u32], ages: [Ticks?], block: Int, least: Int, most: Int) -> Bool {
+  0 <= block < erase_counts.size
+    and age_at(ages, block) >= 0
+    and least <= erase_counts[block] <= most
 }

@@ -15,9 +15,21 @@ test "a more worn block counts until no median block holds older data" {
   expect not counts(each(1011, u32.max_value()), each(500, Int.max_value()))
 }
 
-test "a less worn block counts until it's free, or holds much newer data than each median block" {
-  expect counts(each(0, 1009), each(51, Int.max_value()))
-  expect not counts(each(0, 1009), each(0, 50))
+test "a less worn block counts until its data is at most half as old as the oldest up to the median" {
+  expect counts(each(0, 1009), each(451, 1799))
+  expect not counts(each(0, 1009), each(0, 450))
+}
+
+test "the oldest data is never settled on a less worn block, and can settle the others there" {
+  kept = without_settled(
+    other_counts + [each(u32(0), 1009)],
+    other_ages + [each(some(1800), Int.max_value())],
+  )
+  expect kept[0] is none and kept[5] is not none
+}
+
+test "older data on a more worn block doesn't settle a less worn one" {
+  expect without_settled([0, 5, 9], [51, 100, 9_000]) == [51, 100, none]
 }
 
 test "a median block always counts" {

@@ -82,7 +82,9 @@ fn Request.is_settled(self, movable: [Int], block: Int) -> Bool {
     return median_blocks.all(other => @age(other) <= @age(block))
   }
 
-  @wear(block) < median and median_blocks.all(other => 2 * i128(@age(block)) <= @age(other))
+  oldest = movable.filter(other => @wear(other) <= median).map(other => @age(other)).max()
+    else panic("a block has the median wear")
+  @wear(block) < median and 2 * i128(@age(block)) <= oldest
 }
 
 // Looks at every two blocks to choose each swap.
