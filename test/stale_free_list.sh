@@ -1,17 +1,21 @@
 #!/bin/sh
-# Checks that README.md's first example in steps refuses a stale list of free blocks, and runs no step.
+# Checks that each of README.md's examples in steps refuses a stale list of free blocks, and runs no
+# step.
 set -eu
 mkdir -p tmp
 trap 'rm -f tmp/stale.stet tmp/stale.out tmp/stale.err' EXIT
 
+# Takes which example to print. Inside its own folder, the package has no scope in its name.
+example() {
+  awk -v wanted="$1" '
+    /^```/ { inside = $0 == "```stet" && ++seen == wanted; next }
+    inside { sub("^import flash/", "import "); print }
+  ' README.md
+}
+
 # Takes which example to run, a block that it lists as free, and when that block was written.
 expect_refused() {
-  awk -v wanted="$1" -v write="  written_at[$2] = $3" '
-    /^```/ { inside = $0 == "```stet" && ++seen == wanted; next }
-    inside && /^  policy = / { print write }
-    inside { sub("^import flash/", "import "); print }
-  ' README.md > tmp/stale.stet
-
+  example "$1" | awk -v write="  written_at[$2] = $3" '/^  policy = / { print write } 1' > tmp/stale.stet
   if stet run tmp/stale.stet > tmp/stale.out 2> tmp/stale.err; then
     echo "example $1 wasn't refused, though block $2 was written at tick $3:"
     cat tmp/stale.out
@@ -22,4 +26,10 @@ expect_refused() {
   test ! -s tmp/stale.out
 }
 
-expect_refused 2 3 990
+for n in $(seq "$(grep -c '^```stet$' README.md)"); do
+  example "$n" | grep -q plan_in_steps || continue
+  listed=$(example "$n" | grep 'var free_blocks' | grep -o '[0-9][0-9]*')
+  for block in $listed; do
+    for tick in 0 990 now; do expect_refused "$n" "$block" "$tick"; done
+  done
+done
