@@ -231,7 +231,8 @@ pub fn plan<E>(
 // Plans swaps whose steps lose no data, wherever a power cut stops them. They're the first swaps
 // that `plan` would give on an unlimited budget, and each takes one free block, so they stop at the
 // budget or when no usable one is left. The caller runs each swap's steps, or the plan's batch, and
-// then adds `PastSwap.of(swap, now)` to the history for each swap.
+// then adds `PastSwap.of(swap, now)` to the history for each swap. Nothing else may write to the
+// device between this call and the last step.
 //
 // `free_blocks` lists the blocks that are free and erased, in any order, and may repeat them. Any
 // other block is taken to hold data, even if its age is 0. The rest is as for `plan`.

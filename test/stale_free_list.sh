@@ -1,6 +1,6 @@
 #!/bin/sh
 # Checks that each of README.md's examples in steps refuses a stale list of free blocks, and runs no
-# step.
+# step. Left as it is, each has to end with a record that agrees with its list.
 set -eu
 mkdir -p tmp
 trap 'rm -f tmp/stale.stet tmp/stale.out tmp/stale.err' EXIT
@@ -26,8 +26,16 @@ expect_refused() {
   test ! -s tmp/stale.out
 }
 
+# Takes which example to run.
+expect_record_kept() {
+  check='  for block, at in written_at { if (at is none) != free_blocks.has(block) { panic("stale") } }'
+  example "$1" | awk -v check="$check" '/^}/ { print check } 1' > tmp/stale.stet
+  stet run tmp/stale.stet > tmp/stale.out
+}
+
 for n in $(seq "$(grep -c '^```stet$' README.md)"); do
   example "$n" | grep -q plan_in_steps || continue
+  expect_record_kept "$n"
   listed=$(example "$n" | grep 'var free_blocks' | grep -o '[0-9][0-9]*')
   for block in $listed; do
     for tick in 0 990 now; do expect_refused "$n" "$block" "$tick"; done
