@@ -3,7 +3,6 @@
 ## Open questions
 - **Should a more worn block be left out of the range of wear once its data is over half as old as that on each median block?** Today its data has to be at least as old, and the owner has said that this stays. But data only displaces data that's at most half as old, so a far more worn block whose data is nearly the oldest can never be given the oldest. It stays in the range, all the other blocks fall in the lower half, and the oldest data hops between them and takes the swaps. With erase counts [100, 115, 120, 40000], ages [900, 1000, 5, 999] and a budget of 1, the swap is 1 to 2 today, and would be 0 to 2.
 - **Should a less worn block be left out of the range when its data is cold too?** It's left out whenever another block that's no more worn than the median holds data twice as old. The older data can then take every swap, as in the first kind of device that README.md says may not be leveled. In tests/wear.tests, such a device with a gap of 1 ends up to 2,143 erases apart.
-- **Is a batch of two rounds right for a plan that has a spare?** A batch was asked for with all of its copies before all of its erases, so that the map is saved once. But a swap with a spare has to erase its target before it copies onto it, so that order would break rule 7 and destroy the cold data. Rule 7 is kept: such a plan's batch has two rounds of copies and erases, and the map is saved twice. The steps are in the order of their swaps within each round, and not across the two, since that would take one more save for each spare. One round for every plan would need a way to plan with no spares, which gives different swaps.
 
 ## Rules that must always hold
 These hold for both ways of planning, and a spare is part of its swap. README.md says which swaps are useful.
@@ -37,3 +36,5 @@ The owner has settled these.
 - **No swap is made only to wear a free block.**
 - **The default wear gap is 1,** so equally worn blocks aren't swapped unless the caller sets `min_wear_gap` to 0.
 - **A past swap that's dated after `now` is cooling down** until a full cooldown after that date, even if the cooldown is 0. The caller's clock may have been reset.
+- **A batch that has a spare is two rounds,** in the order above. There's no way to plan without spares.
+- **A batch that's cut off starts no cooldown.**
