@@ -1,7 +1,7 @@
 # Notes
 
 ## Open questions
-- **Should a more worn block be left out of the range of wear once its data is over half as old as that on each median block?** Today its data has to be at least as old, and the owner has said that this stays. But data only displaces data that's at most half as old, so a far more worn block whose data is nearly the oldest can never be given the oldest. It stays in the range, all the other blocks fall in the lower half, and the oldest data hops between them and takes the swaps. With erase counts [100, 115, 120, 40000], ages [900, 1000, 5, 999] and a budget of 1, the swap is 1 to 2 today, and would be 0 to 2.
+- **Should a more worn block be left out of the range of wear once its data is over half as old as that on each median block?** Today its data has to be at least as old, and the owner has said that this stays. But data only displaces data that's at most half as old, so a far more worn block whose data is nearly the oldest can never be given the oldest. It stays in the range, all the other blocks fall in the lower half, and the oldest data hops between them and takes the swaps. With erase counts [100, 115, 120, 40000], ages [900, 1000, 5, 999] and a budget of 1, the swap is 1 to 2 today, and would be 0 to 2. Of README.md's 1,200 drawn devices, 99 end more than 300 erases apart today, and 2 would.
 - **Should a less worn block be left out of the range when its data is cold too?** It's left out whenever another block that's no more worn than the median holds data twice as old. The older data can then take every swap, as in the first kind of device that README.md says may not be leveled. In tests/wear.tests, such a device with a gap of 1 ends up to 2,143 erases apart.
 
 ## Rules that must always hold
