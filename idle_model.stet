@@ -8,7 +8,7 @@
 
 must be proved
 
-import ./coldswap { PastSwap, Policy, SteppedSwap, Swap, Ticks }
+import ./coldswap { PastSwap, Policy, SteppedSwap, Ticks, names_only_known_blocks }
 import ./proved
 import ./steps { are_disjoint }
 
@@ -32,8 +32,12 @@ pub fn count_swaps(edit device: Device, requests: [Request], bounds: Bounds) -> 
   proved require device.is_within(bounds)
   proved require every request in requests { request.is_covered(bounds) }
 
+  claim succeeds == every request in requests {
+    names_only_known_blocks(request.history, (old device).erase_counts.size)
+  }
+
   // The limit doesn't depend on how many plans there are.
-  claim if succeeds { result <= device.erase_counts.size * bounds.free_wear }
+  claim if succeeds { result <= (old device).erase_counts.size * bounds.free_wear }
 
   var swap_count = 0
   for request in requests {
@@ -52,6 +56,7 @@ pub fn count_swaps(edit device: Device, requests: [Request], bounds: Bounds) -> 
 
 fn Device.swap_plainly(edit self, request: Request, bounds: Bounds) -> Int {
   proved require @is_within(bounds) and request.is_covered(bounds)
+  claim succeeds == names_only_known_blocks(request.history, (old self).erase_counts.size)
   claim if succeeds { @is_within(bounds) }
   claim if succeeds {
     @wear_up_to(bounds.free_wear) >= (old self).wear_up_to(bounds.free_wear) + result
@@ -81,6 +86,7 @@ fn Device.swap_plainly(edit self, request: Request, bounds: Bounds) -> Int {
 
 fn Device.swap_in_steps(edit self, request: Request, bounds: Bounds) -> Int {
   proved require @is_within(bounds) and request.is_covered(bounds)
+  claim succeeds == names_only_known_blocks(request.history, (old self).erase_counts.size)
   claim if succeeds { @is_within(bounds) }
   claim if succeeds {
     @wear_up_to(bounds.free_wear) >= (old self).wear_up_to(bounds.free_wear) + result
@@ -101,6 +107,7 @@ fn Device.swap_in_steps(edit self, request: Request, bounds: Bounds) -> Int {
 
 fn Device.plan_in_steps(self, request: Request, bounds: Bounds) -> List<SteppedSwap> {
   proved require @is_within(bounds) and request.is_covered(bounds)
+  claim succeeds == names_only_known_blocks(request.history, @erase_counts.size)
   claim if succeeds { are_disjoint(result) }
   claim if succeeds {
     every swap in result { @is_onto_free(swap.from, swap.to) }
@@ -122,6 +129,7 @@ fn Device.plan_in_steps(self, request: Request, bounds: Bounds) -> List<SteppedS
 }
 
 fn Device.free_blocks(self) -> List<Int> {
+  claim every block in result { 0 <= block < @written_at.size }
   claim every block, written in @written_at { result.has(block) == (written is none) }
 
   var free_blocks = List<Int>()

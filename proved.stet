@@ -102,7 +102,7 @@ pub fn plan_with_ages(
   prove every same: [Ticks?] {
     if same.size == movable.size
         and every block in 0..movable.size { same[block] == movable[block] } {
-      wear_range.midpoint(erase_counts, same) == midpoint
+      same == movable and wear_range.midpoint(erase_counts, same) == midpoint
     }
   }
 
