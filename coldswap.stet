@@ -59,9 +59,9 @@ pub type SkipReason =
   | unavailable
   // With a large enough budget, the block would have been swapped, or used as a spare.
   | over_budget
-  // The block is in the upper half of the range of wear, so its data can stay, and no colder data
-  // was left to move onto it. The range is that of the blocks that could be moved, apart from
-  // any that already hold the data that suits them.
+  // The block is in the upper half of the range of wear, so its data can stay, and no data that's
+  // cold enough was left to move onto it. The range is that of the blocks that could be moved,
+  // apart from any that already hold the data that suits them.
   | already_worn
   // The block is in the lower half of that range, but no block was left that would level wear by
   // swapping with it.

@@ -177,8 +177,8 @@ pub spec fn share_no_block(swaps: [Swap]) -> Bool {
 }
 
 // A swap is useful if it sends data from a lightly worn block to one that's more worn by at least
-// the gap, and whose data is at most half as old. The data has to have the least age, and more
-// than 0.
+// the gap, and whose data is at most half as old. The data's age has to be above 0, and no less
+// than the least age.
 pub spec fn is_useful(
   erase_counts: [u32],
   ages: [Ticks?],
