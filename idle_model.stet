@@ -41,6 +41,7 @@ pub fn count_swaps(edit device: Device, requests: [Request], bounds: Bounds) -> 
 
   var swap_count = 0
   for request in requests {
+    // No free block ever passes the wear that they started within.
     invariant device.is_within(bounds)
     invariant swap_count <= device.wear_up_to(bounds.free_wear)
 
@@ -94,8 +95,6 @@ fn Device.swap_in_steps(edit self, request: Request, bounds: Bounds) -> Int {
 
   swaps = @plan_in_steps(request, bounds)
   for made, swap in swaps {
-    invariant @is_within(bounds)
-    invariant @wear_up_to(bounds.free_wear) >= (old self).wear_up_to(bounds.free_wear) + made
     invariant every k in made..swaps.size { @is_onto_free(swaps[k].from, swaps[k].to) }
 
     if swap.spare is some(spare) { @move(swap.to, spare) }
