@@ -91,6 +91,35 @@ test "a fresh block goes ahead of the rest once its data is over half as old as 
   expect plan_with_fresh_block(10_001).swaps == [Swap { from: 0, to: 1 }]
 }
 
+fn plan_with_worn_block(age: Ticks) -> Plan {
+  plan_for([100, 115, 120, 40_000], [900, 1_000, 5, age])
+}
+
+test "a far more worn block whose data can't be displaced doesn't keep cold data parked" {
+  expect plan_with_worn_block(each(999, 501)) == Plan {
+    swaps: [Swap { from: 0, to: 2 }],
+    skip_reasons: [none, :already_worn, none, :already_worn],
+  }
+}
+
+test "a far more worn block goes ahead of the rest while the median block's data can displace its own" {
+  expect plan_with_worn_block(each(500, 0)).swaps
+    == [Swap { from: 1, to: 3 }, Swap { from: 0, to: 2 }]
+}
+
+test "a far more worn block is judged against the oldest data on the median blocks" {
+  wear: List<u32> = [100, 115, 120, 40_000, 115]
+  expect plan_for(wear, [900, 1_000, 5, 601, 1_200]) == Plan {
+    swaps: [Swap { from: 0, to: 2 }],
+    skip_reasons: [none, :already_worn, none, :already_worn, :already_worn],
+  }
+
+  expect plan_for(wear, [900, 1_000, 5, 600, 1_200]) == Plan {
+    swaps: [Swap { from: 4, to: 3 }, Swap { from: 1, to: 2 }],
+    skip_reasons: [:no_partner, none, none, none, none],
+  }
+}
+
 test "a block with no age is left alone" {
   planned = plan(erase_counts, block => if block == 1 { none } else { ages[block] }, [], 0, Policy {
     cooldown: 0,

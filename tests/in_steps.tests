@@ -115,6 +115,24 @@ test "if no data has the least age there are no swaps, and the range of wear is 
   expect request.plain_plan() == Plan { swaps: [], skip_reasons }
 }
 
+test "a far more worn block whose data can't be displaced doesn't keep cold data parked" {
+  plan = Request {
+    erase_counts: [100, 115, 120, 40_000, 105],
+    ages: [900, 1_000, 5, 999, 0],
+    free_blocks: [4],
+    now: 20_000,
+    policy: Policy { cooldown: 0, budget: 10 },
+  }.plan()
+
+  expect plan == SteppedPlan {
+    swaps: [SteppedSwap { from: 0, to: 2, spare: 4 }],
+    skip_reasons: [none, :already_worn, none, :already_worn, none],
+  }
+
+  expect plan.swaps[0].steps()
+    == [:copy_block(2, 4), :erase_block(2), :copy_block(0, 2), :erase_block(0)]
+}
+
 fn after_first_swap(now: Ticks, take ages: List<Ticks?>) -> Request {
   Request {
     erase_counts: [11, 901, 20, 800, 30],

@@ -187,3 +187,18 @@ test "one fresh block doesn't stop a device being leveled, when most of its data
   by_wear = device.erase_counts[1..].sorted()
   expect by_wear[0] >= 2_600 and by_wear[62] <= 2_660
 }
+
+test "one far more worn block doesn't stop a device being leveled, when its data is nearly the oldest" {
+  var device = Device(List.filled(64, u32(20_000)), List.filled_by(64, piece => piece))
+  device.erase_counts[30] = 40_000
+  policy =
+    each(Policy { cooldown: 0, budget: 1 }, Policy { cooldown: 500, budget: 2, min_age: 5_000 })
+  for now in 64..100_064 {
+    device.rewrite(now % 8, now)
+    if now % 50 == 0 { _ = device.level(:plain, now, policy) }
+  }
+
+  expect device.erase_counts.remove(30) == 40_000
+  by_wear = device.erase_counts.sorted()
+  expect by_wear[0] >= 21_600 and by_wear[62] <= 21_750
+}
