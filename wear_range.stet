@@ -7,7 +7,7 @@
 // But a block only stops counting once it's settled, which means that it holds the data that suits
 // it. Until then, its pull on the range is what gets it that data ahead of the rest.
 
-import ./pairing { Ticks, age_at }
+import ./pairing { Limits, Ticks, age_at, is_useful }
 
 // Returns the midpoint of the range of wear, which runs over the blocks that have an age, apart
 // from the settled ones.
@@ -39,6 +39,16 @@ pub fn midpoint(erase_counts: [u32], ages: [Ticks?]) -> u32 {
         any other in 0..ages.size {
           erase_counts[other] <= result and 2 * age_at(ages, other) > age_at(ages, block)
         }
+      }
+    }
+  }
+
+  // A block only widens the range above the median if a median block's data could displace its own.
+  // Otherwise it would pull on the range, and no swap from the median could end that.
+  claim if median_wear(erase_counts, ages) is some(median) {
+    every block, age in without_settled(erase_counts, ages) {
+      if age is not none and erase_counts[block] > median {
+        can_take_data_from(erase_counts, ages, median, block)
       }
     }
   }
@@ -138,6 +148,15 @@ spec fn is_settled(erase_counts: [u32], ages: [Ticks?], median: Int, block: Int)
           and 2 * age_at(ages, block) <= age_at(ages, other)
       }
     }
+}
+
+// Whether some block with this wear could usefully swap its data onto the target, were it not for
+// the range of wear and the policy.
+spec fn can_take_data_from(erase_counts: [u32], ages: [Ticks?], wear: u32, target: Int) -> Bool {
+  no_limits = Limits { max_source_wear: u32.max_value(), min_wear_gap: 0, min_age: 0 }
+  any source in 0..erase_counts.size {
+    erase_counts[source] == wear and is_useful(erase_counts, ages, no_limits, source, target)
+  }
 }
 
 // The erase counts of the blocks before `end` whose age is above 0.

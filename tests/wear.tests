@@ -28,8 +28,6 @@ type Device {
   free_blocks: List<Int> = [],
   // The blocks that were free once, and have since been given data.
   once_free: Set<Int> = Set(),
-  // Whether the lookup gives none for a far more worn block once that holds cold data.
-  retires_worn_blocks: Bool = false,
   now: Ticks = 0,
 }
 
@@ -59,10 +57,6 @@ fn filled_device(writes: Writes, take erase_counts: List<u32>) -> Device {
 fn Device.age_of(self, block: Int) -> Ticks? {
   if @bad_blocks.has(block) { return none }
   piece = @pieces[block] else return 0
-  if @retires_worn_blocks and @erase_counts[block] >= 2 * prior_wear and piece >= @hot_count {
-    return none
-  }
-
   @now - @written_at[piece]
 }
 
@@ -139,18 +133,6 @@ fn Device.spread_after(self, policy: Policy, left_out: [Int]) -> Int {
   device.wear_spread(left_out + unused)
 }
 
-// A far more worn block holds up the others if its data is nearly the oldest, as NOTES.md's open
-// question says. The swaps still have to help, and README.md's way round it has to level the rest.
-fn Device.expect_leveled(self, policy: Policy, left_out: [Int], may_be_held_up: Bool) {
-  spread = @spread_after(policy, left_out)
-  if may_be_held_up {
-    expect spread < @spread_after(Policy { ..policy, budget: 0 }, left_out)
-    expect Device { ..self, retires_worn_blocks: true }.spread_after(policy, left_out) <= 300
-  } else {
-    expect spread <= 300
-  }
-}
-
 // The good blocks are up to 1,000 erases apart. One bad block was never used, and one wore out.
 fn used_wear() -> List<u32> {
   var rng = random.new(2)
@@ -188,13 +170,8 @@ test "one block that's far more worn is rested, and the others are still leveled
   var erase_counts = used_wear()
   erase_counts[odd_block] = 2 * prior_wear
   var device = filled_device(each(Writes.all), erase_counts)
-  policy = each(policies)
-  device.expect_leveled(
-    policy,
-    [odd_block],
-    may_be_held_up: odd_block == 30 and policy.min_wear_gap == 1,
-  )
-  device.run(policy)
+  device.run(each(policies))
+  expect device.wear_spread(left_out: [odd_block]) <= 300
   expect device.erase_counts[odd_block] <= 2 * prior_wear + 100
 }
 
@@ -216,9 +193,9 @@ test "far more worn and far less worn blocks together don't stop the others bein
   erase_counts[31] = 2 * prior_wear
   erase_counts[32] = each(prior_wear, 10 * prior_wear)
   erase_counts[33] = each(prior_wear / 4, prior_wear)
-  device = filled_device(each(Writes.all), erase_counts)
-  policy = each(policies)
-  device.expect_leveled(policy, [30, 31, 32, 33], may_be_held_up: policy.min_wear_gap == 1)
+  var device = filled_device(each(Writes.all), erase_counts)
+  device.run(each(policies))
+  expect device.wear_spread(left_out: [30, 31, 32, 33]) <= 300
 }
 
 fn device_with_batch(writes: Writes, batch: [Int], batch_wear: u32) -> Device {
@@ -231,8 +208,7 @@ test "a batch of far more worn blocks doesn't stop the others being leveled" {
   first = each(8, 21)  // The oldest cold data starts on block 8.
   batch = List.filled_by(each(7, 9, 16), at => first + at)
   device = device_with_batch(each(Writes.all), batch, 2 * prior_wear)
-  policy = each(policies)
-  device.expect_leveled(policy, batch, may_be_held_up: first == 21 and policy.min_wear_gap == 1)
+  expect device.spread_after(each(policies), batch) <= 300
 }
 
 test "a batch of far less worn blocks doesn't stop the others being leveled" {
@@ -275,23 +251,8 @@ fn draw_device(edit rng: random.Rng, size: Size) -> (Device, List<Int>) {
   (device, less_worn + more_worn)
 }
 
-// The seeds and the sizes of the drawn devices that a far more worn block holds up.
-const held_up = [
-  (2, 16),
-  (3, 48),
-  (12, 16),
-  (24, 48),
-  (25, 48),
-  (29, 48),
-  (31, 16),
-  (31, 48),
-  (34, 48),
-  (36, 48),
-]
-
 test "blocks that are free or far from the rest don't stop the others being leveled" {
-  seed = each(0..40)
-  var rng = random.new(seed)
+  var rng = random.new(each(0..40))
   size = each(6, 16, 48)
   (device, odd_ones) = draw_device(edit rng, size)
   policy = Policy {
@@ -300,5 +261,5 @@ test "blocks that are free or far from the rest don't stop the others being leve
     min_wear_gap: u32(1 + 49 * rng.below(2)),
   }
 
-  device.expect_leveled(policy, odd_ones, may_be_held_up: held_up.has((seed, size)))
+  expect device.spread_after(policy, odd_ones) <= 300
 }
