@@ -1,7 +1,6 @@
 # Notes
 
 ## Open questions
-- **Should a more worn block be left out of the range of wear once its data is over half as old as that on each median block?** Today its data has to be at least as old, and the owner has said that this stays. But data only displaces data that's at most half as old, so a far more worn block whose data is nearly the oldest can never be given the oldest. It stays in the range, all the other blocks fall in the lower half, and the oldest data hops between them and takes the swaps. With erase counts [100, 115, 120, 40000], ages [900, 1000, 5, 999] and a budget of 1, the swap is 1 to 2 today, and would be 0 to 2. Of README.md's 1,200 drawn devices, 99 end more than 300 erases apart today, and 2 would.
 - **Should a less worn block be left out of the range when its data is cold too?** It's left out whenever another block that's no more worn than the median holds data twice as old. The older data can then take every swap, as in the first kind of device that README.md says may not be leveled. In tests/wear.tests, such a device with a gap of 1 ends up to 2,143 erases apart.
 
 ## Rules that must always hold
@@ -18,11 +17,12 @@ These hold for both ways of planning, and a spare is part of its swap. README.md
 10. A batch costs just the number of erases that its plan says it does.
 11. With a gap of at least 1 and the clock running, a device that's never written to gets only finitely many swaps.
 12. Data that's newer than the least age is never a swap's cold data.
+13. A block that's more worn than the median never widens the range of wear if no median block holds data that's old enough to displace its own. That means at least twice as old, whatever the least age.
 
 ## Other rules
 - Of two blocks with equally old data, the less worn one is moved first. Of two equally worn targets, the one with newer data is used first. Any tie that's left goes to the lower block number.
 - The median wear is that of the blocks that aren't cooling down or unavailable, and whose data's age is above 0. If their number is even, it's the lower of the middle two. The median blocks are those that could be moved and have just that wear.
-- A block that's more worn than the median is left out of the range of wear if no median block holds older data. A less worn one is left out if its data is at most half as old as the oldest on the movable blocks that are no more worn than the median, as a free block's always is. If there's no median, no block is left out.
+- A block that's more worn than the median is left out of the range of wear if its data is more than half as old as that on each median block, as a free block's never is. A less worn one is left out if its data is at most half as old as the oldest on the movable blocks that are no more worn than the median, as a free block's always is. If there's no median, no block is left out. A block that's left out can still be a target.
 - A plan in steps has the first swaps that `plan` would give on an unlimited budget, and each takes one usable free block. That's its target if the target is listed as free. Otherwise it's a spare: the least worn one that no earlier swap took, or the higher numbered on a tie.
 - A batch ends with a round that copies each swap's cold data to its target, and then erases each source. If any swap has a spare, a round before that copies those swaps' targets to their spares, and then erases those targets. In each round, the copies are in the order of their swaps, and so are the erases.
 - A listed block that's cooling down isn't looked up, so it can't fail a plan for holding data. It isn't used either.

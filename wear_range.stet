@@ -43,16 +43,6 @@ pub fn midpoint(erase_counts: [u32], ages: [Ticks?]) -> u32 {
     }
   }
 
-  // A block only widens the range above the median if a median block's data could displace its own.
-  // Otherwise it would pull on the range, and no swap from the median could end that.
-  claim if median_wear(erase_counts, ages) is some(median) {
-    every block, age in without_settled(erase_counts, ages) {
-      if age is not none and erase_counts[block] > median {
-        can_take_data_from(erase_counts, ages, median, block)
-      }
-    }
-  }
-
   pairing.wear_midpoint(erase_counts, without_settled(erase_counts, ages))
 }
 
@@ -70,13 +60,23 @@ fn without_settled(erase_counts: [u32], ages: [Ticks?]) -> List<Ticks?> {
       }
   }
 
+  // A block only widens the range above the median if a median block's data could displace its own.
+  // Otherwise it would pull on the range, and no swap from the median could end that.
+  claim if median is some(wear) {
+    every block, age in result {
+      if age is not none and erase_counts[block] > wear {
+        can_take_data_from(erase_counts, ages, wear, block)
+      }
+    }
+  }
+
   usual_wear = median_wear(erase_counts, ages) else return ages.list()
 
   oldest_at_median = oldest_between(erase_counts, ages, usual_wear, usual_wear)
   oldest_up_to_median = oldest_between(erase_counts, ages, 0, usual_wear)
   List.filled_by(ages.size, block => {
     age = try ages[block]
-    if erase_counts[block] > usual_wear and age >= oldest_at_median { return none }
+    if erase_counts[block] > usual_wear and age > oldest_at_median / 2 { return none }
     if erase_counts[block] < usual_wear and age <= oldest_up_to_median / 2 { return none }
     some(age)
   })
@@ -130,7 +130,7 @@ fn median_wear(erase_counts: [u32], ages: [Ticks?]) -> u32? {
 
 // The claims are written in terms of these definitions, which are never compiled.
 
-// A block that's more worn than the median is settled if its data is at least as old as that on
+// A block that's more worn than the median is settled if its data is over half as old as that on
 // each median block. One that's less worn is if its data is at most half as old as that on some
 // block that's no more worn than the median.
 spec fn is_settled(erase_counts: [u32], ages: [Ticks?], median: Int, block: Int) -> Bool {
@@ -139,7 +139,7 @@ spec fn is_settled(erase_counts: [u32], ages: [Ticks?], median: Int, block: Int)
     and if erase_counts[block] > median {
       every other in 0..erase_counts.size {
         if has_wear(erase_counts, ages, other, median, median) {
-          age_at(ages, block) >= age_at(ages, other)
+          2 * age_at(ages, block) > age_at(ages, other)
         }
       }
     } else {

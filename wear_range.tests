@@ -10,9 +10,19 @@ fn counts(erase_count: u32, age: Ticks) -> Bool {
   kept[5] == age
 }
 
-test "a more worn block counts until no median block holds older data" {
-  expect counts(each(1011, u32.max_value()), each(0, 499))
-  expect not counts(each(1011, u32.max_value()), each(500, Int.max_value()))
+test "a more worn block counts until its data is over half as old as that on each median block" {
+  expect counts(each(1011, u32.max_value()), each(0, 250))
+  expect not counts(each(1011, u32.max_value()), each(251, 499, 500, Int.max_value()))
+}
+
+test "a more worn block's age is compared exactly with an odd, tiny or huge age at the median" {
+  (at_median, half) = each((1, 0), (2, 1), (3, 1), (Int.max_value(), Int.max_value() / 2))
+  expect without_settled([5, 5, 9], [at_median, 1, half])[2] == half
+  expect without_settled([5, 5, 9], [at_median, 1, half + 1])[2] is none
+}
+
+test "a free block that's more worn than the median always counts" {
+  expect without_settled([5, 5, 9], [each(some(0), 1), 1, 0])[2] == 0
 }
 
 test "a less worn block counts until its data is at most half as old as the oldest up to the median" {

@@ -89,7 +89,7 @@ fn Device.swap_in_steps(edit self, now: Ticks, policy: Policy) -> Int {
   plan.swaps.size
 }
 
-test "plans in steps soon stop on a device that's never written to" {
+test "plans in steps stop on a device that's never written to" {
   var device =
     Device(List.filled_by(1_024, block => u32(block % 10)), List.filled_by(768, piece => piece))
   var swap_count = 0, last_swap_at = 0
@@ -99,8 +99,8 @@ test "plans in steps soon stop on a device that's never written to" {
     if made > 0 { last_swap_at = now }
   }
 
-  expect 1_100 <= swap_count <= 1_300
-  expect last_swap_at <= 5_000
+  expect 700 <= swap_count <= 760
+  expect last_swap_at <= 25_000
   expect device.erase_counts.all(erases => erases <= 10)
 }
 

@@ -79,7 +79,7 @@ fn Request.is_settled(self, movable: [Int], block: Int) -> Bool {
 
   median_blocks = movable.filter(other => @wear(other) == median)
   if @wear(block) > median {
-    return median_blocks.all(other => @age(other) <= @age(block))
+    return median_blocks.all(other => 2 * i128(@age(block)) > @age(other))
   }
 
   oldest = movable.filter(other => @wear(other) <= median).map(other => @age(other)).max()
