@@ -174,6 +174,7 @@ pub fn PastSwap.is_cooling_down(self, now: Ticks, cooldown: Ticks) -> Bool {
 //
 // `age_of` says how long ago a block's data was written, and a swap doesn't count as a write. It
 // should return 0 for a free block, and none for one that must be left alone, such as a bad block.
+// For data that's dated now or later, as after a reset of the clock, it should return 1.
 // It's asked once about each block that isn't cooling down, and if it fails, so does this call.
 pub fn plan<E>(
   erase_counts: [u32],

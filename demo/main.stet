@@ -40,7 +40,7 @@ fn run_device(ticks: Ticks, policy: Policy) -> Device {
     history.retain(past => past.is_cooling_down(now, policy.cooldown))
     plan = coldswap.plan(
       device.erase_counts,
-      block => now - device.written_at[block],
+      block => max(now - device.written_at[block], 1),
       history,
       now,
       policy,
