@@ -1,7 +1,7 @@
 # Notes
 
 ## Open questions
-- **Should a less worn block be left out of the range when its data is cold too?** It's left out whenever another block that's no more worn than the median holds data twice as old. The older data can then take every swap, as in the first kind of device that README.md says may not be leveled. In tests/wear.tests, such a device with a gap of 1 ends up to 2,143 erases apart.
+There are none.
 
 ## Rules that must always hold
 These hold for both ways of planning, and a spare is part of its swap. README.md says which swaps are useful.
@@ -33,8 +33,10 @@ The owner has settled these.
 - **The wear rule covers the cold data.** SPEC.md says that every swap sends data onto a block that is at least as worn as the one it leaves. The newer data that it displaces may go to a less worn block: the source, or a spare.
 - **Cold data only leaves a block in the lower half of the range of wear,** even if it's the coldest. Otherwise it would hop between worn blocks and take every swap.
 - **A block that holds the data that suits it is left out of the range of wear,** as above, though README.md names some kinds of device that may not be leveled.
+- **A less worn block is left out of the range even if its data is cold too,** so long as it's at most half as old, as above. One plan can't tell whether that data will be rewritten. The older data can then take every swap, and tests/wear.tests lets such a device end 2,200 erases apart at a gap of 1.
 - **No swap is made only to wear a free block.**
 - **The default wear gap is 1,** so equally worn blocks aren't swapped unless the caller sets `min_wear_gap` to 0.
 - **A past swap that's dated after `now` is cooling down** until a full cooldown after that date, even if the cooldown is 0. The caller's clock may have been reset.
+- **Data that's dated now or later has an age of 1,** since its true age can't be known. The caller's lookup sees to that, and a negative age that's passed in is refused.
 - **A batch that has a spare is two rounds,** in the order above. There's no way to plan without spares.
 - **A batch that's cut off starts no cooldown.**
