@@ -3,37 +3,22 @@ import coldswap {
   FreeBlockHoldsData, PastSwap, Plan, Policy, SkipReason, SteppedPlan, SteppedSwap, Swap, Ticks,
   UnknownBlock, UnknownFreeBlock,
 }
+import ./request { Request }
 
 // Blocks 0 and 2 hold cold data, block 1 is worn and holds hot data, and blocks 3 and 4 are free.
-data Request {
-  erase_counts: List<u32> = [10, 900, 20, 800, 30],
-  ages: List<Ticks?> = [500, 5, 400, 0, 0],
-  free_blocks: List<Int> = [3, 4],
-  history: List<PastSwap> = [],
-  now: Ticks = 1_000,
-  policy: Policy = Policy { cooldown: 100, budget: 10 },
-}
-
-fn Request.plan(self) -> SteppedPlan {
-  coldswap.plan_in_steps(
-    @erase_counts,
-    block => @ages[block],
-    @free_blocks,
-    @history,
-    @now,
-    @policy,
-  )
-}
-
-fn Request.plain_plan(self) -> Plan {
-  coldswap.plan(@erase_counts, block => @ages[block], @history, @now, @policy)
+const sample = Request {
+  erase_counts: [10, 900, 20, 800, 30],
+  ages: [500, 5, 400, 0, 0],
+  free_blocks: [3, 4],
+  now: 1_000,
+  policy: Policy { cooldown: 100, budget: 10 },
 }
 
 const with_spare = SteppedSwap { from: 0, to: 1, spare: 4 }
 const onto_free = SteppedSwap { from: 2, to: 3, spare: none }
 
 test "a swap takes its target if that's free, and a spare if it isn't" {
-  plan = Request {}.plan()
+  plan = sample.plan_in_steps()
   expect plan
     == SteppedPlan { swaps: [with_spare, onto_free], skip_reasons: [none, none, none, none, none] }
   expect plan.swaps[0].steps()
@@ -43,19 +28,19 @@ test "a swap takes its target if that's free, and a spare if it isn't" {
 }
 
 test "the budget counts swaps, and not erases" {
-  plan = Request { policy: Policy { cooldown: 100, budget: 1 } }.plan()
+  plan = Request { ..sample, policy: Policy { cooldown: 100, budget: 1 } }.plan_in_steps()
   expect plan.swaps == [with_spare] and plan.erases() == 2
   expect plan.skip_reasons == [none, none, :over_budget, :over_budget, none]
 }
 
 test "a block that a larger budget would have used as a spare is over budget" {
-  plan = Request { policy: Policy { cooldown: 100, budget: 0 } }.plan()
+  plan = Request { ..sample, policy: Policy { cooldown: 100, budget: 0 } }.plan_in_steps()
   expect plan.swaps == [] and plan.erases() == 0
   expect plan.skip_reasons == List<SkipReason?>.filled(5, :over_budget)
 }
 
 test "a plan stops when the free blocks are all taken, even with budget left" {
-  expect Request { free_blocks: [3] }.plan() == SteppedPlan {
+  expect Request { ..sample, free_blocks: [3] }.plan_in_steps() == SteppedPlan {
     swaps: [SteppedSwap { from: 0, to: 1, spare: 3 }],
     skip_reasons: [none, none, :no_free_block, none, :no_partner],
   }
@@ -63,40 +48,40 @@ test "a plan stops when the free blocks are all taken, even with budget left" {
 
 test "with no free block there are no swaps, and no budget would help" {
   policy = Policy { cooldown: 100, budget: each(0, 10) }
-  expect Request { free_blocks: [], policy }.plan() == SteppedPlan {
+  expect Request { ..sample, free_blocks: [], policy }.plan_in_steps() == SteppedPlan {
     swaps: [],
     skip_reasons: [:no_free_block, :no_free_block, :no_free_block, :no_free_block, :no_partner],
   }
 }
 
 test "a target that isn't listed holds data, even if its age is 0" {
-  request = Request { ages: [500, 0, 400, 0, 0], free_blocks: [4] }
-  expect request.plan().swaps == [with_spare]
+  request = Request { ..sample, ages: [500, 0, 400, 0, 0], free_blocks: [4] }
+  expect request.plan_in_steps().swaps == [with_spare]
 }
 
 test "a tie for the spare goes to the higher block, however the blocks are listed" {
-  request = Request { erase_counts: [10, 900, 20, 50, 50], free_blocks: [4, 3, 4] }
-  expect request.plan().swaps == [with_spare, onto_free]
+  request = Request { ..sample, erase_counts: [10, 900, 20, 50, 50], free_blocks: [4, 3, 4] }
+  expect request.plan_in_steps().swaps == [with_spare, onto_free]
 }
 
 fn with_least_age(min_age: Ticks) -> Request {
-  Request { now: 20_000, policy: Policy { cooldown: 0, budget: 10, min_age } }
+  Request { ..sample, now: 20_000, policy: Policy { cooldown: 0, budget: 10, min_age } }
 }
 
 test "data may move once it has the least age, and may displace newer data" {
   request = with_least_age(400)
-  expect request.plan().swaps == [with_spare, onto_free]
-  expect request.plain_plan().swaps == [Swap { from: 0, to: 1 }, Swap { from: 2, to: 3 }]
+  expect request.plan_in_steps().swaps == [with_spare, onto_free]
+  expect request.plan().swaps == [Swap { from: 0, to: 1 }, Swap { from: 2, to: 3 }]
 }
 
 test "data that's newer than the least age stays, for one of the usual reasons" {
   request = with_least_age(401)
-  expect request.plan() == SteppedPlan {
+  expect request.plan_in_steps() == SteppedPlan {
     swaps: [with_spare],
     skip_reasons: [none, none, :no_partner, :already_worn, none],
   }
 
-  expect request.plain_plan() == Plan {
+  expect request.plan() == Plan {
     swaps: [Swap { from: 0, to: 1 }],
     skip_reasons: [none, none, :no_partner, :already_worn, :no_partner],
   }
@@ -111,8 +96,8 @@ test "if no data has the least age there are no swaps, and the range of wear is 
     :already_worn,
     :no_partner,
   ]
-  expect request.plan() == SteppedPlan { swaps: [], skip_reasons }
-  expect request.plain_plan() == Plan { swaps: [], skip_reasons }
+  expect request.plan_in_steps() == SteppedPlan { swaps: [], skip_reasons }
+  expect request.plan() == Plan { swaps: [], skip_reasons }
 }
 
 test "a far more worn block whose data can't be displaced doesn't keep cold data parked" {
@@ -120,9 +105,7 @@ test "a far more worn block whose data can't be displaced doesn't keep cold data
     erase_counts: [100, 115, 120, 40_000, 105],
     ages: [900, 1_000, 5, 999, 0],
     free_blocks: [4],
-    now: 20_000,
-    policy: Policy { cooldown: 0, budget: 10 },
-  }.plan()
+  }.plan_in_steps()
 
   expect plan == SteppedPlan {
     swaps: [SteppedSwap { from: 0, to: 2, spare: 4 }],
@@ -140,6 +123,7 @@ fn after_first_swap(now: Ticks, take ages: List<Ticks?>) -> Request {
     free_blocks: [0, 3],
     history: [PastSwap.of(with_spare, 1_000)],
     now,
+    policy: sample.policy,
   }
 }
 
@@ -147,21 +131,21 @@ test "both ways of planning rest all three blocks of a recorded swap" {
   request = after_first_swap(1_099, [0, 599, 499, 0, 104])
   cooling = SkipReason.cooling_down(1_000)
   skip_reasons: List<SkipReason?> = [cooling, cooling, none, none, cooling]
-  expect request.plan() == SteppedPlan { swaps: [onto_free], skip_reasons }
-  expect request.plain_plan() == Plan { swaps: [Swap { from: 2, to: 3 }], skip_reasons }
+  expect request.plan_in_steps() == SteppedPlan { swaps: [onto_free], skip_reasons }
+  expect request.plan() == Plan { swaps: [Swap { from: 2, to: 3 }], skip_reasons }
   expect request.history[0].is_cooling_down(1_099, 100)
 }
 
 test "all three blocks may be used once the cooldown is over" {
   request = after_first_swap(1_100, [0, 600, 500, 0, 105])
   skip_reasons: List<SkipReason?> = [:no_partner, :already_worn, none, none, :no_partner]
-  expect request.plan() == SteppedPlan { swaps: [onto_free], skip_reasons }
-  expect request.plain_plan() == Plan { swaps: [Swap { from: 2, to: 3 }], skip_reasons }
+  expect request.plan_in_steps() == SteppedPlan { swaps: [onto_free], skip_reasons }
+  expect request.plan() == Plan { swaps: [Swap { from: 2, to: 3 }], skip_reasons }
   expect not request.history[0].is_cooling_down(1_100, 100)
 }
 
 test "a free block that's unavailable isn't used" {
-  expect Request { ages: [500, 5, 400, none, none] }.plan() == SteppedPlan {
+  expect Request { ..sample, ages: [500, 5, 400, none, none] }.plan_in_steps() == SteppedPlan {
     swaps: [],
     skip_reasons: [:no_free_block, :no_free_block, :no_partner, :unavailable, :unavailable],
   }
@@ -169,26 +153,29 @@ test "a free block that's unavailable isn't used" {
 
 test "a listed block that's cooling down isn't used, and isn't checked for data" {
   history = [PastSwap { swap: Swap { from: 4, to: 2 }, at: 950 }].list()
-  request = Request { ages: [500, 5, 400, 0, each(0, 7)], history }
-  expect request.plan().swaps == [SteppedSwap { from: 0, to: 1, spare: 3 }]
+  request = Request { ..sample, ages: [500, 5, 400, 0, each(0, 7)], history }
+  expect request.plan_in_steps().swaps == [SteppedSwap { from: 0, to: 1, spare: 3 }]
 }
 
 test "a listed block that has no erase count is refused" {
   unknown = each(5, -1)
-  expect Request { free_blocks: [3, unknown] }.plan() fails UnknownFreeBlock { block: unknown }
+  expect Request { ..sample, free_blocks: [3, unknown] }.plan_in_steps() fails UnknownFreeBlock {
+    block: unknown,
+  }
+
   expect "{UnknownFreeBlock { block: 5 }}" == "block 5 is listed as free, but has no erase count"
 }
 
 test "a listed block that holds data is refused, whatever the budget" {
   policy = Policy { cooldown: 100, budget: each(0, 10) }
-  request = Request { ages: [500, each(1, 5), 400, 0, 0], free_blocks: [3, 1], policy }
-  expect request.plan() fails FreeBlockHoldsData { block: 1 }
+  request = Request { ..sample, ages: [500, each(1, 5), 400, 0, 0], free_blocks: [3, 1], policy }
+  expect request.plan_in_steps() fails FreeBlockHoldsData { block: 1 }
   expect "{FreeBlockHoldsData { block: 1 }}" == "block 1 is listed as free, but holds data"
 }
 
 test "a history that names an unknown block is refused" {
   history = [PastSwap.of(SteppedSwap { from: 0, to: 1, spare: 5 }, 0)].list()
-  expect Request { history }.plan() fails UnknownBlock { block: 5 }
+  expect Request { ..sample, history }.plan_in_steps() fails UnknownBlock { block: 5 }
 }
 
 data Unreadable { block: Int }
@@ -239,12 +226,13 @@ fn with_free_targets(budget: Int = 10) -> Request {
     erase_counts: [10, 900, 20, 800, 30, 700],
     ages: [500, 0, 400, 0, 300, 0],
     free_blocks: [1, 3, 5],
+    now: 1_000,
     policy: Policy { cooldown: 100, budget },
   }
 }
 
 test "a batch has the copies and then the erases, and leaves the plan as it was" {
-  plan = with_free_targets().plan()
+  plan = with_free_targets().plan_in_steps()
   expect plan.swaps.map(swap => (swap.from, swap.to)) == [(0, 1), (2, 3), (4, 5)]
   batch = plan.batch()
   expect batch == [
@@ -261,35 +249,37 @@ test "a batch has the copies and then the erases, and leaves the plan as it was"
 }
 
 test "a batch has only the swaps that fit the budget" {
-  expect with_free_targets(budget: 2).plan().batch()
+  expect with_free_targets(budget: 2).plan_in_steps().batch()
     == [:copy_block(0, 1), :copy_block(2, 3), :erase_block(0), :erase_block(2)]
-  expect with_free_targets(budget: 1).plan().batch() == [:copy_block(0, 1), :erase_block(0)]
+  expect with_free_targets(budget: 1).plan_in_steps().batch()
+    == [:copy_block(0, 1), :erase_block(0)]
 }
 
 test "a plan with no swaps has an empty batch" {
-  expect with_free_targets(budget: 0).plan().batch() == []
-  expect Request { ..with_free_targets(), free_blocks: [] }.plan().batch() == []
+  expect with_free_targets(budget: 0).plan_in_steps().batch() == []
+  expect Request { ..with_free_targets(), free_blocks: [] }.plan_in_steps().batch() == []
 }
 
 test "a batch is in the order of the swaps, and not of the blocks" {
-  expect Request { ..with_free_targets(), ages: [300, 0, 500, 0, 400, 0] }.plan().batch() == [
-    :copy_block(2, 1),
-    :copy_block(4, 3),
-    :copy_block(0, 5),
-    :erase_block(2),
-    :erase_block(4),
-    :erase_block(0),
-  ]
+  expect Request { ..with_free_targets(), ages: [300, 0, 500, 0, 400, 0] }.plan_in_steps().batch()
+    == [
+      :copy_block(2, 1),
+      :copy_block(4, 3),
+      :copy_block(0, 5),
+      :erase_block(2),
+      :erase_block(4),
+      :erase_block(0),
+    ]
 }
 
 test "a batch leaves out the blocks that are cooling down" {
   history = [PastSwap { swap: Swap { from: 0, to: 1 }, at: 950 }].list()
-  expect Request { ..with_free_targets(), history }.plan().batch()
+  expect Request { ..with_free_targets(), history }.plan_in_steps().batch()
     == [:copy_block(2, 3), :copy_block(4, 5), :erase_block(2), :erase_block(4)]
 }
 
 test "a batch empties a target that holds data before it copies onto it" {
-  expect Request {}.plan().batch() == [
+  expect sample.plan_in_steps().batch() == [
     :copy_block(1, 4),
     :erase_block(1),
     :copy_block(0, 1),
@@ -301,12 +291,13 @@ test "a batch empties a target that holds data before it copies onto it" {
 
 test "a batch empties all such targets in one round" {
   request = Request {
+    ..sample,
     erase_counts: [10, 900, 20, 800, 30, 700, 40, 50],
     ages: [500, 0, 400, 5, 300, 5, 0, 0],
     free_blocks: [1, 6, 7],
   }
 
-  expect request.plan().batch() == [
+  expect request.plan_in_steps().batch() == [
     :copy_block(3, 6),
     :copy_block(5, 7),
     :erase_block(3),

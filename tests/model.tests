@@ -5,19 +5,7 @@ import coldswap {
   Ticks, UnknownBlock, UnknownFreeBlock,
 }
 import random
-
-// All that `plan` is given.
-data Request {
-  erase_counts: List<u32>,
-  ages: List<Ticks?>,
-  history: List<PastSwap>,
-  now: Ticks,
-  policy: Policy,
-}
-
-fn Request.plan(self) -> Plan {
-  coldswap.plan(@erase_counts, block => @ages[block], @history, @now, @policy)
-}
+import ./request { Request }
 
 fn Request.model_plan(self) -> Plan {
   blocks = List.filled_by(@ages.size, block => block)
@@ -209,16 +197,12 @@ test "the drawn requests often reach several swaps, and each reason" {
   expect plans.count(plan => plan.skip_reasons.has(reason)) >= 20
 }
 
-fn Request.plan_in_steps(self, free: [Int]) -> SteppedPlan {
-  coldswap.plan_in_steps(@erase_counts, block => @ages[block], free, @history, @now, @policy)
-}
-
-fn Request.model_plan_in_steps(self, free: [Int]) -> SteppedPlan {
+fn Request.model_plan_in_steps(self) -> SteppedPlan {
   plain = @model_plan()
   wanted =
     Request { ..self, policy: Policy { ..@policy, budget: Int.max_value() } }.model_plan().swaps
-  swaps = @take_free_blocks(wanted, free, @policy.budget)
-  unlimited_swaps = @take_free_blocks(wanted, free, Int.max_value())
+  swaps = @take_free_blocks(wanted, @policy.budget)
+  unlimited_swaps = @take_free_blocks(wanted, Int.max_value())
 
   skip_reasons: List<SkipReason?> = List.filled_by(@ages.size, block => {
     if is_used(swaps, block) { return none }
@@ -235,16 +219,16 @@ fn is_used(swaps: [SteppedSwap], block: Int) -> Bool {
 }
 
 // Looks at every block to choose each spare.
-fn Request.take_free_blocks(self, wanted: [Swap], free: [Int], budget: Int) -> List<SteppedSwap> {
+fn Request.take_free_blocks(self, wanted: [Swap], budget: Int) -> List<SteppedSwap> {
   var swaps = List<SteppedSwap>()
   for swap in wanted.first_items(budget) {
-    left = @movable_blocks().filter(block => free.has(block) and not is_used(swaps, block))
+    left = @movable_blocks().filter(block => @free_blocks.has(block) and not is_used(swaps, block))
     spare = left.min_by(block => (@wear(block), -block)) else break
     expect not is_used(swaps, swap.from) and not is_used(swaps, swap.to)
     swaps.push(SteppedSwap {
       from: swap.from,
       to: swap.to,
-      spare: if free.has(swap.to) { none } else { some(spare) },
+      spare: if @free_blocks.has(swap.to) { none } else { some(spare) },
     })
   }
 
@@ -269,9 +253,10 @@ fn Request.is_seen_to_hold_data(self, block: Int) -> Bool {
 }
 
 // If several failures apply, any of them will do.
-fn expect_model_plan_in_steps(request: Request, free: [Int]) {
+fn expect_model_plan_in_steps(request: Request) {
+  free = request.free_blocks
   named = request.history.flat_map(blocks_of)
-  plan = request.plan_in_steps(free) catch e {
+  plan = request.plan_in_steps() catch e {
     expect match e {
       UnknownBlock(f) => named.has(f.block) and not request.has_block(f.block)
       UnknownFreeBlock(f) => free.has(f.block) and not request.has_block(f.block)
@@ -283,7 +268,7 @@ fn expect_model_plan_in_steps(request: Request, free: [Int]) {
 
   expect (named + free).all(block => request.has_block(block))
   expect not free.any(block => request.is_seen_to_hold_data(block))
-  expect plan == request.model_plan_in_steps(free)
+  expect plan == request.model_plan_in_steps()
   expect plan.erases()
     == plan.swaps.flat_map(swap => swap.steps()).count(step => step is :erase_block(_))
   expect plan.batch() == model_batch(plan)
@@ -292,34 +277,32 @@ fn expect_model_plan_in_steps(request: Request, free: [Int]) {
 
 test "a plan in steps agrees with the model on any request" (
   blocks: List<(u32, Ticks?)>,
-  free: List<Int>,
+  free_blocks: List<Int>,
   history: List<PastSwap>,
   now: Ticks,
   policy: Policy,
 ) {
   erase_counts = blocks.map(((erase_count, _)) => erase_count)
   ages = blocks.map(((_, age)) => age)
-  request = Request { erase_counts, ages, history, now, policy }
-  expect_model_plan_in_steps(request, free)
+  request = Request { erase_counts, ages, free_blocks, history, now, policy }
+  expect_model_plan_in_steps(request)
 
   // Most drawn histories and lists are refused, so it's also tried with ones that aren't.
   var known = Request { ..request, history: [] }
-  expect_model_plan_in_steps(known, free)
+  expect_model_plan_in_steps(known)
   if blocks.is_empty() { return }
-  known_free = free.map(block => block.floor_mod(blocks.size))
-  expect_model_plan_in_steps(known, known_free)
-  for block in known_free { known.ages[block] = 0 }
-  expect_model_plan_in_steps(known, known_free)
+  known.free_blocks = free_blocks.map(block => block.floor_mod(blocks.size))
+  expect_model_plan_in_steps(known)
+  for block in known.free_blocks { known.ages[block] = 0 }
+  expect_model_plan_in_steps(known)
 }
 
 // Lists some blocks as free, with repeats, and gives those that have an age the age of 0.
-fn Request.draw_free_blocks(edit self, edit rng: random.Rng) -> List<Int> {
-  free = List.filled_by(rng.below(@ages.size / 2 + 1), _ => rng.below(@ages.size))
-  for block in free {
+fn Request.draw_free_blocks(edit self, edit rng: random.Rng) {
+  @free_blocks = List.filled_by(rng.below(@ages.size / 2 + 1), _ => rng.below(@ages.size))
+  for block in @free_blocks {
     if @ages[block] is not none { @ages[block] = 0 }
   }
-
-  free
 }
 
 test "a plan in steps agrees with the model on small devices, where many blocks tie" (seed: Int) {
@@ -327,8 +310,8 @@ test "a plan in steps agrees with the model on small devices, where many blocks 
   for block_count in 0..=20 {
     for spread in [2, 4, 20] {
       var request = draw_request(edit rng, block_count, spread)
-      free = request.draw_free_blocks(edit rng)
-      expect_model_plan_in_steps(request, free)
+      request.draw_free_blocks(edit rng)
+      expect_model_plan_in_steps(request)
     }
   }
 }
@@ -337,8 +320,8 @@ test "the drawn requests often reach both kinds of swap in one plan, and run out
   var rng = random.new(1)
   plans = List.filled_by(200, _ => {
     var request = draw_request(edit rng, 20, 4)
-    free = request.draw_free_blocks(edit rng)
-    request.plan_in_steps(free)
+    request.draw_free_blocks(edit rng)
+    request.plan_in_steps()
   })
 
   expect plans.count(plan => {
