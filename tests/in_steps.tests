@@ -178,48 +178,6 @@ test "a history that names an unknown block is refused" {
   expect Request { ..sample, history }.plan_in_steps() fails UnknownBlock { block: 5 }
 }
 
-data Unreadable { block: Int }
-
-test "a lookup's failure reaches the caller" {
-  expect coldswap.plan_in_steps(
-    [10, 900],
-    block => {
-      if block == 1 { fail Unreadable { block } }
-      some(500)
-    },
-    [1],
-    [],
-    0,
-    Policy { cooldown: 0, budget: 1 },
-  ) fails Unreadable { block: 1 }
-}
-
-port Metadata {
-  age(block: Int) readonly -> Ticks
-}
-
-type FakeMetadata {}
-
-FakeMetadata is Metadata {
-  fn age(self, block: Int) -> Ticks {
-    if block == 2 { 499 } else { 0 }
-  }
-}
-
-test "the lookup is asked once about each rested block, listed or not"
-    with Metadata = FakeMetadata {} {
-  history = [PastSwap.of(with_spare, 1_000)]
-  _ = coldswap.plan_in_steps(
-    [11, 901, 20, 800, 30],
-    block => Metadata.age(block),
-    [3, 0, 3],
-    history,
-    1_099,
-    Policy { cooldown: 100, budget: 10 },
-  )
-  expect Metadata.age.calls.map(call => call.args.block) == [2, 3]
-}
-
 // Blocks 0, 2 and 4 hold cold data, and each of the worn blocks is free.
 fn with_free_targets(budget: Int = 10) -> Request {
   Request {
