@@ -1,12 +1,12 @@
-// Examples of `plan_in_steps`, as a caller sees it.
+// Worked cases of `plan_in_steps`.
 import coldswap {
   FreeBlockHoldsData, PastSwap, Plan, Policy, SkipReason, SteppedPlan, SteppedSwap, Swap, Ticks,
   UnknownBlock, UnknownFreeBlock,
 }
-import ./request { Request }
+import ../request { Request }
 
 // Blocks 0 and 2 hold cold data, block 1 is worn and holds hot data, and blocks 3 and 4 are free.
-const sample = Request {
+pub const sample = Request {
   erase_counts: [10, 900, 20, 800, 30],
   ages: [500, 5, 400, 0, 0],
   free_blocks: [3, 4],
@@ -14,8 +14,8 @@ const sample = Request {
   policy: Policy { cooldown: 100, budget: 10 },
 }
 
-const with_spare = SteppedSwap { from: 0, to: 1, spare: 4 }
-const onto_free = SteppedSwap { from: 2, to: 3, spare: none }
+pub const with_spare = SteppedSwap { from: 0, to: 1, spare: 4 }
+pub const onto_free = SteppedSwap { from: 2, to: 3, spare: none }
 
 test "a swap takes its target if that's free, and a spare if it isn't" {
   plan = sample.plan_in_steps()
@@ -62,42 +62,6 @@ test "a target that isn't listed holds data, even if its age is 0" {
 test "a tie for the spare goes to the higher block, however the blocks are listed" {
   request = Request { ..sample, erase_counts: [10, 900, 20, 50, 50], free_blocks: [4, 3, 4] }
   expect request.plan_in_steps().swaps == [with_spare, onto_free]
-}
-
-fn with_least_age(min_age: Ticks) -> Request {
-  Request { ..sample, now: 20_000, policy: Policy { cooldown: 0, budget: 10, min_age } }
-}
-
-test "data may move once it has the least age, and may displace newer data" {
-  request = with_least_age(400)
-  expect request.plan_in_steps().swaps == [with_spare, onto_free]
-  expect request.plan().swaps == [Swap { from: 0, to: 1 }, Swap { from: 2, to: 3 }]
-}
-
-test "data that's newer than the least age stays, for one of the usual reasons" {
-  request = with_least_age(401)
-  expect request.plan_in_steps() == SteppedPlan {
-    swaps: [with_spare],
-    skip_reasons: [none, none, :no_partner, :already_worn, none],
-  }
-
-  expect request.plan() == Plan {
-    swaps: [Swap { from: 0, to: 1 }],
-    skip_reasons: [none, none, :no_partner, :already_worn, :no_partner],
-  }
-}
-
-test "if no data has the least age there are no swaps, and the range of wear is the same" {
-  request = with_least_age(each(501, Int.max_value()))
-  skip_reasons: List<SkipReason?> = [
-    :no_partner,
-    :already_worn,
-    :no_partner,
-    :already_worn,
-    :no_partner,
-  ]
-  expect request.plan_in_steps() == SteppedPlan { swaps: [], skip_reasons }
-  expect request.plan() == Plan { swaps: [], skip_reasons }
 }
 
 test "a far more worn block whose data can't be displaced doesn't keep cold data parked" {
@@ -176,95 +140,4 @@ test "a listed block that holds data is refused, whatever the budget" {
 test "a history that names an unknown block is refused" {
   history = [PastSwap.of(SteppedSwap { from: 0, to: 1, spare: 5 }, 0)].list()
   expect Request { ..sample, history }.plan_in_steps() fails UnknownBlock { block: 5 }
-}
-
-// Blocks 0, 2 and 4 hold cold data, and each of the worn blocks is free.
-fn with_free_targets(budget: Int = 10) -> Request {
-  Request {
-    erase_counts: [10, 900, 20, 800, 30, 700],
-    ages: [500, 0, 400, 0, 300, 0],
-    free_blocks: [1, 3, 5],
-    now: 1_000,
-    policy: Policy { cooldown: 100, budget },
-  }
-}
-
-test "a batch has the copies and then the erases, and leaves the plan as it was" {
-  plan = with_free_targets().plan_in_steps()
-  expect plan.swaps.map(swap => (swap.from, swap.to)) == [(0, 1), (2, 3), (4, 5)]
-  batch = plan.batch()
-  expect batch == [
-    :copy_block(0, 1),
-    :copy_block(2, 3),
-    :copy_block(4, 5),
-    :erase_block(0),
-    :erase_block(2),
-    :erase_block(4),
-  ]
-  expect plan.erases() == 3
-  expect plan.batch() == batch
-  expect plan.swaps[1].steps() == [:copy_block(2, 3), :erase_block(2)]
-}
-
-test "a batch has only the swaps that fit the budget" {
-  expect with_free_targets(budget: 2).plan_in_steps().batch()
-    == [:copy_block(0, 1), :copy_block(2, 3), :erase_block(0), :erase_block(2)]
-  expect with_free_targets(budget: 1).plan_in_steps().batch()
-    == [:copy_block(0, 1), :erase_block(0)]
-}
-
-test "a plan with no swaps has an empty batch" {
-  expect with_free_targets(budget: 0).plan_in_steps().batch() == []
-  expect Request { ..with_free_targets(), free_blocks: [] }.plan_in_steps().batch() == []
-}
-
-test "a batch is in the order of the swaps, and not of the blocks" {
-  expect Request { ..with_free_targets(), ages: [300, 0, 500, 0, 400, 0] }.plan_in_steps().batch()
-    == [
-      :copy_block(2, 1),
-      :copy_block(4, 3),
-      :copy_block(0, 5),
-      :erase_block(2),
-      :erase_block(4),
-      :erase_block(0),
-    ]
-}
-
-test "a batch leaves out the blocks that are cooling down" {
-  history = [PastSwap { swap: Swap { from: 0, to: 1 }, at: 950 }].list()
-  expect Request { ..with_free_targets(), history }.plan_in_steps().batch()
-    == [:copy_block(2, 3), :copy_block(4, 5), :erase_block(2), :erase_block(4)]
-}
-
-test "a batch empties a target that holds data before it copies onto it" {
-  expect sample.plan_in_steps().batch() == [
-    :copy_block(1, 4),
-    :erase_block(1),
-    :copy_block(0, 1),
-    :copy_block(2, 3),
-    :erase_block(0),
-    :erase_block(2),
-  ]
-}
-
-test "a batch empties all such targets in one round" {
-  request = Request {
-    ..sample,
-    erase_counts: [10, 900, 20, 800, 30, 700, 40, 50],
-    ages: [500, 0, 400, 5, 300, 5, 0, 0],
-    free_blocks: [1, 6, 7],
-  }
-
-  expect request.plan_in_steps().batch() == [
-    :copy_block(3, 6),
-    :copy_block(5, 7),
-    :erase_block(3),
-    :erase_block(5),
-    :copy_block(0, 1),
-    :copy_block(2, 3),
-    :copy_block(4, 5),
-    :erase_block(0),
-    :erase_block(2),
-    :erase_block(4),
-  ]
 }
