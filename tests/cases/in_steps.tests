@@ -141,3 +141,90 @@ test "a history that names an unknown block is refused" {
   history = [PastSwap.of(SteppedSwap { from: 0, to: 1, spare: 5 }, 0)].list()
   expect Request { ..sample, history }.plan_in_steps() fails UnknownBlock { block: 5 }
 }
+
+test "one plan can run short of both budget and free blocks" {
+  request = Request {
+    erase_counts: [10, 900, 20, 800, 30, 700, 40, 50],
+    ages: [500, 5, 400, 6, 300, 7, 0, 0],
+    free_blocks: [6, 7],
+    policy: Policy { cooldown: 0, budget: 1 },
+  }
+
+  expect request.plan_in_steps() == SteppedPlan {
+    swaps: [SteppedSwap { from: 0, to: 1, spare: 6 }],
+    skip_reasons: [
+      none,
+      none,
+      :over_budget,
+      :over_budget,
+      :no_free_block,
+      :no_free_block,
+      none,
+      :over_budget,
+    ],
+  }
+}
+
+test "a device that holds no data gets no swaps from either way of planning" {
+  request = Request {
+    erase_counts: [10, 900, 455, 456],
+    ages: [0, 0, 0, 0],
+    free_blocks: [0, 1, 2, 3],
+  }
+
+  skip_reasons: List<SkipReason?> = [:no_partner, :already_worn, :no_partner, :already_worn]
+  expect request.plan() == Plan { swaps: [], skip_reasons }
+  expect request.plan_in_steps() == SteppedPlan { swaps: [], skip_reasons }
+  expect request.plan_in_steps().batch() == []
+}
+
+test "equally worn blocks are swapped at a gap of 0, and not at the default gap" {
+  request = Request { erase_counts: [7, 7, 7, 7], ages: [400, 0, 0, 300], free_blocks: [1, 2] }
+  plan = Request { ..request, policy: Policy { ..request.policy, min_wear_gap: 0 } }.plan_in_steps()
+  expect plan.swaps
+    == [SteppedSwap { from: 0, to: 1, spare: none }, SteppedSwap { from: 3, to: 2, spare: none }]
+  expect plan.batch() == [:copy_block(0, 1), :copy_block(3, 2), :erase_block(0), :erase_block(3)]
+
+  expect request.plan_in_steps()
+    == SteppedPlan { swaps: [], skip_reasons: List<SkipReason?>.filled(4, :no_partner) }
+}
+
+test "a past swap that's dated after now rests its spare too, even with a cooldown of 0" {
+  request = Request {
+    erase_counts: [10, 900, 20, 800, 30, 40, 50],
+    ages: [500, 5, 400, 6, 0, 0, 0],
+    free_blocks: [4, 5, 6],
+    history: [PastSwap.of(SteppedSwap { from: 2, to: 3, spare: 4 }, 25_000)],
+  }
+
+  cooling = SkipReason.cooling_down(25_000)
+  expect request.plan_in_steps() == SteppedPlan {
+    swaps: [SteppedSwap { from: 0, to: 1, spare: 5 }],
+    skip_reasons: [none, none, cooling, cooling, cooling, none, :no_partner],
+  }
+
+  expect Request { ..request, now: 25_000 }.plan_in_steps().swaps
+    == [SteppedSwap { from: 0, to: 1, spare: 4 }, SteppedSwap { from: 2, to: 3, spare: 5 }]
+}
+
+fn with_largest_numbers(target_age: Ticks, min_wear_gap: u32) -> Request {
+  Request {
+    erase_counts: [0, u32.max_value(), u32.max_value() - 1],
+    ages: [Int.max_value(), target_age, 0],
+    free_blocks: [2],
+    policy: Policy { cooldown: 0, budget: 10, min_wear_gap },
+  }
+}
+
+test "the largest erase counts, ages and gap work" {
+  half_as_old = Int.max_value() / 2
+  widest_gap = u32.max_value()
+  expect with_largest_numbers(half_as_old, widest_gap).plan_in_steps().swaps
+    == [SteppedSwap { from: 0, to: 1, spare: 2 }]
+  expect with_largest_numbers(half_as_old + 1, widest_gap).plan_in_steps()
+    == SteppedPlan { swaps: [], skip_reasons: [:no_partner, :already_worn, :already_worn] }
+  expect with_largest_numbers(half_as_old + 1, widest_gap - 1).plan_in_steps() == SteppedPlan {
+    swaps: [SteppedSwap { from: 0, to: 2, spare: none }],
+    skip_reasons: [none, :already_worn, none],
+  }
+}

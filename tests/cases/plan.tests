@@ -136,6 +136,14 @@ test "a far more worn block is judged against the oldest data on the median bloc
   }
 }
 
+test "a block that's left out of the range can still be a target" {
+  expect Request { erase_counts: [100, 115, 120, 40_000], ages: [5_000, 1_000, 5, 999] }.plan()
+    == Plan {
+      swaps: [Swap { from: 0, to: 3 }],
+      skip_reasons: [none, :already_worn, :already_worn, none],
+    }
+}
+
 test "a block with no age is left alone" {
   expect Request { ..sample, ages: [400, none, 500, 1, 50] }.plan() == Plan {
     swaps: [Swap { from: 2, to: 3 }, Swap { from: 0, to: 4 }],
@@ -177,6 +185,24 @@ test "a block's latest swap counts, wherever it is in the history" {
   expect after(each(history, history.reversed()), 1000).plan() == Plan {
     swaps: [Swap { from: 0, to: 4 }],
     skip_reasons: [none, :cooling_down(950), :cooling_down(990), :cooling_down(990), none],
+  }
+}
+
+test "the wear of a block that's cooling down doesn't count toward the range" {
+  request = Request {
+    erase_counts: [10, 400, 500, 40_000, 40_000],
+    ages: [400, 500, 5, 0, 0],
+    history: [past(3, 4, 19_990)],
+  }
+
+  expect Request { ..request, policy: Policy { cooldown: 100, budget: 1 } }.plan() == Plan {
+    swaps: [Swap { from: 0, to: 2 }],
+    skip_reasons: [none, :already_worn, none, :cooling_down(19_990), :cooling_down(19_990)],
+  }
+
+  expect Request { ..request, policy: Policy { cooldown: 10, budget: 1 } }.plan() == Plan {
+    swaps: [Swap { from: 1, to: 3 }],
+    skip_reasons: [:over_budget, none, :no_partner, none, :over_budget],
   }
 }
 
