@@ -1,6 +1,6 @@
 // The simulated flash device that the long runs share. It makes a plan's swaps as firmware would,
 // and checks each one as it goes.
-import coldswap { PastSwap, Policy, Step, SteppedPlan, SteppedSwap, Ticks }
+import coldswap { PastSwap, Policy, Step, SteppedPlan, Swap, Ticks }
 
 // Each piece of data has a number. A block is garbled if the power failed while it was being
 // written or erased.
@@ -55,6 +55,40 @@ pub fn Device.new(
 pub fn Device.rewrite(edit self, piece: Int) {
   @erase_counts[@block_of[piece]] += 1
   @written_at[piece] = @now
+}
+
+// Makes the swaps of one plain plan, and returns how many it had.
+pub fn Device.swap_plainly(edit self, policy: Policy) -> Int {
+  @history.retain(past => past.is_cooling_down(@now, policy.cooldown))
+  plan = coldswap.plan(@erase_counts, block => @age_of(block), @history, @now, policy)
+  for swap in plan.swaps {
+    expect @has_rested(swap.from) and @has_rested(swap.to)
+    @exchange(swap)
+    @record(PastSwap { swap, at: @now }, policy)
+  }
+
+  plan.swaps.size
+}
+
+fn Device.exchange(edit self, swap: Swap) {
+  if @contents[swap.to] is :erased {
+    @erase(swap.to)
+    return @move_to_free_block(swap.from, swap.to)
+  }
+
+  cold = @piece_on(swap.from)
+  displaced = @piece_on(swap.to)
+  for (block, piece) in [(swap.to, cold), (swap.from, displaced)] {
+    @erase_counts[block] += 1
+    @set_contents(block, :holding(piece))
+    @point_map_at(block)
+  }
+}
+
+fn Device.move_to_free_block(edit self, from: Int, to: Int) {
+  @copy_data(from, to)
+  @point_map_at(to)
+  @erase(from)
 }
 
 // Runs the steps of one plan, and returns how many swaps it had. If the power fails, partway

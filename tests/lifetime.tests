@@ -1,100 +1,15 @@
 // Runs plans for a long time on devices that the swaps could wear out sooner, or fail to level.
-import coldswap { PastSwap, Policy, Ticks }
+import coldswap { Policy, Ticks }
 import random
-
-type Planning = plain | in_steps
-
-type Device {
-  erase_counts: List<u32>,
-  // The piece of data on each block, or none if it's free.
-  pieces: List<Int?>,
-  // The block that each piece is on, and when the piece was last written.
-  block_of: List<Int>,
-  written_at: List<Ticks>,
-  history: List<PastSwap> = [],
-}
-
-// Each piece starts on the block of the same number, and the blocks after those are free.
-fn Device.new(take erase_counts: List<u32>, take written_at: List<Ticks>) -> Device {
-  pieces = List.filled_by(erase_counts.size, block => {
-    if block < written_at.size { some(block) } else { none }
-  })
-
-  Device {
-    erase_counts,
-    pieces,
-    block_of: List.filled_by(written_at.size, piece => piece),
-    written_at,
-  }
-}
-
-fn Device.age_of(self, block: Int, now: Ticks) -> Ticks {
-  if @pieces[block] is some(piece) { now - @written_at[piece] } else { 0 }
-}
-
-fn Device.put(edit self, piece: Int?, block: Int) {
-  @pieces[block] = piece
-  if piece is some(moved) { @block_of[moved] = block }
-}
-
-fn Device.rewrite(edit self, piece: Int, now: Ticks) {
-  @erase_counts[@block_of[piece]] += 1
-  @written_at[piece] = now
-}
-
-// Makes and records each swap of one plan, and returns how many there were.
-fn Device.level(edit self, planning: Planning, now: Ticks, policy: Policy) -> Int {
-  @history.retain(past => past.is_cooling_down(now, policy.cooldown))
-  match planning {
-    :plain => @swap_plainly(now, policy)
-    :in_steps => @swap_in_steps(now, policy)
-  }
-}
-
-fn Device.swap_plainly(edit self, now: Ticks, policy: Policy) -> Int {
-  plan = coldswap.plan(@erase_counts, block => @age_of(block, now), @history, now, policy)
-  for swap in plan.swaps {
-    displaced = @pieces[swap.to]
-    @put(@pieces[swap.from], swap.to)
-    @put(displaced, swap.from)
-    @erase_counts[swap.from] += 1
-    @erase_counts[swap.to] += 1
-    @history.push(PastSwap { swap, at: now })
-  }
-
-  plan.swaps.size
-}
-
-fn Device.swap_in_steps(edit self, now: Ticks, policy: Policy) -> Int {
-  free_blocks = List.filled_by(@pieces.size, block => block).filter(block => @pieces[block] is none)
-  plan = coldswap.plan_in_steps(
-    @erase_counts,
-    block => @age_of(block, now),
-    free_blocks,
-    @history,
-    now,
-    policy,
-  )
-  for step in plan.batch() {
-    match step {
-      :copy_block(from, to) => @put(@pieces[from], to)
-      :erase_block(block) => {
-        @pieces[block] = none
-        @erase_counts[block] += 1
-      }
-    }
-  }
-
-  for swap in plan.swaps { @history.push(PastSwap.of(swap, now)) }
-  plan.swaps.size
-}
+import ./device { Device }
 
 test "plans in steps stop on a device that's never written to" {
   var device =
     Device(List.filled_by(1_024, block => u32(block % 10)), List.filled_by(768, piece => piece))
   var swap_count = 0, last_swap_at = 0
   for now in 1_034..31_034 {
-    made = device.level(:in_steps, now, Policy { cooldown: 100, budget: 1 })
+    device.now = now
+    made = device.swap_in_steps(Policy { cooldown: 100, budget: 1 }, :as_batch)
     swap_count += made
     if made > 0 { last_swap_at = now }
   }
@@ -110,8 +25,9 @@ fn run_new_device(policy: Policy, piece_at: fn(Ticks) -> Int) -> (List<u32>, Int
   var device = Device(List.filled(256, u32(0)), List.filled_by(256, piece => piece))
   var swap_count = 0
   for now in 256..1_000_256 {
-    device.rewrite(piece_at(now), now)
-    if now % 50 == 0 { swap_count += device.level(:plain, now, policy) }
+    device.now = now
+    device.rewrite(piece_at(now))
+    if now % 50 == 0 { swap_count += device.swap_plainly(policy) }
   }
 
   (device.erase_counts, swap_count)
@@ -138,6 +54,8 @@ test "a device whose writes are evenly random gets no swaps" {
   expect swap_count == 0
 }
 
+type Planning = plain | in_steps
+
 // Files take turns to be written. Any other data is never rewritten.
 data Workload { file_count: Int, file_size: Int, turn: Int, cold_count: Int, free_count: Int }
 
@@ -146,8 +64,14 @@ fn Workload.most_wear(self, planning: Planning, policy: Policy) -> u32 {
   var device =
     Device(List.filled(piece_count + @free_count, u32(0)), List<Ticks>.filled(piece_count, 0))
   for now in 0..1_000 * piece_count {
-    device.rewrite(now / @turn % @file_count * @file_size + now % @file_size, now)
-    if now % 50 == 0 { _ = device.level(planning, now, policy) }
+    device.now = now
+    device.rewrite(now / @turn % @file_count * @file_size + now % @file_size)
+    if now % 50 != 0 { continue }
+
+    _ = match planning {
+      :plain => device.swap_plainly(policy)
+      :in_steps => device.swap_in_steps(policy, :as_batch)
+    }
   }
 
   device.erase_counts.max() else panic("a device has blocks")
@@ -180,8 +104,10 @@ test "one fresh block doesn't stop a device being leveled, when most of its data
   var device = Device([u32(0)] + List.filled(63, u32(2_000)), List<Ticks>.filled(64, 0))
   policy = Policy { cooldown: 48, budget: 2, min_wear_gap: 50 }
   for day in 1..=999 {
-    for piece in 0..40 { device.rewrite(piece, 24 * day) }
-    _ = device.level(:plain, 24 * day + 12, policy)
+    device.now = 24 * day
+    for piece in 0..40 { device.rewrite(piece) }
+    device.now += 12
+    _ = device.swap_plainly(policy)
   }
 
   by_wear = device.erase_counts[1..].sorted()
@@ -194,8 +120,9 @@ test "one far more worn block doesn't stop a device being leveled, when its data
   policy =
     each(Policy { cooldown: 0, budget: 1 }, Policy { cooldown: 500, budget: 2, min_age: 5_000 })
   for now in 64..100_064 {
-    device.rewrite(now % 8, now)
-    if now % 50 == 0 { _ = device.level(:plain, now, policy) }
+    device.now = now
+    device.rewrite(now % 8)
+    if now % 50 == 0 { _ = device.swap_plainly(policy) }
   }
 
   expect device.erase_counts.remove(30) == 40_000
