@@ -4,16 +4,27 @@ import coldswap { PastSwap, Policy, Step, SteppedPlan, Swap, Ticks }
 
 // Each piece of data has a number. A block is garbled if the power failed while it was being
 // written or erased.
-pub type Contents = erased | garbled | holding(Int)
+pub type Contents = erased | garbled | bad | holding(Int)
+
+// Where a write goes: back on the block that held the data, to the block that has been free the
+// longest, or to the least worn free block.
+pub type Writes = in_place | longest_free | least_worn_free
 
 // The order that a plan's steps are run in.
 pub type Order = swap_by_swap | as_batch
 
 pub data Device {
+  // The firmware differs from test to test in just these two ways.
+  writes: Writes = :in_place,
+  // Whether a plain swap erases its target even if that's free, and so costs two erases, not one.
+  erases_free_targets: Bool = false,
+
   erase_counts: List<u32>,
   contents: List<Contents>,
   // The erased blocks. The one that has been free the longest is first.
   free_blocks: List<Int> = [],
+  // Each block that has been free at any time.
+  ever_free: Set<Int> = Set(),
   // The firmware's map, which has the block that each piece of data is read from.
   block_of: List<Int> = [],
   // When each piece was last written.
@@ -24,11 +35,12 @@ pub data Device {
   now: Ticks,
 }
 
-// Puts the pieces on the blocks in order, and leaves the rest free.
+// Puts the pieces on the good blocks in order, and leaves the rest free.
 pub fn Device.new(
   take erase_counts: List<u32>,
   take written_at: List<Ticks>,
   now: Ticks = 0,
+  bad_blocks: [Int] = [],
 ) -> Device {
   size = erase_counts.size
   var device = Device {
@@ -41,7 +53,9 @@ pub fn Device.new(
 
   for block in 0..size {
     piece = device.block_of.size
-    if piece < device.written_at.size {
+    if bad_blocks.has(block) {
+      device.set_contents(block, :bad)
+    } else if piece < device.written_at.size {
       device.set_contents(block, :holding(piece))
       device.block_of.push(block)
     } else {
@@ -53,7 +67,16 @@ pub fn Device.new(
 }
 
 pub fn Device.rewrite(edit self, piece: Int) {
-  @erase_counts[@block_of[piece]] += 1
+  block = @block_of[piece]
+  match @writes {
+    :in_place => @erase_counts[block] += 1
+    :longest_free => @move_to_free_block(block, @free_blocks[0])
+    :least_worn_free => {
+      least_worn = @free_blocks.min_by(free => @erase_counts[free]) else panic("a block is free")
+      @move_to_free_block(block, least_worn)
+    }
+  }
+
   @written_at[piece] = @now
 }
 
@@ -72,7 +95,7 @@ pub fn Device.swap_plainly(edit self, policy: Policy) -> Int {
 
 fn Device.exchange(edit self, swap: Swap) {
   if @contents[swap.to] is :erased {
-    @erase(swap.to)
+    if @erases_free_targets { @erase(swap.to) }
     return @move_to_free_block(swap.from, swap.to)
   }
 
@@ -197,10 +220,10 @@ fn changed_by(step: Step) -> Int {
   }
 }
 
-// Erases each block that the map doesn't name, unless it's erased already.
+// Erases each block that the map doesn't name, unless it's bad or erased already.
 fn Device.restart(edit self) {
   for block in 0..@contents.size {
-    if @contents[block] is not :erased and not @block_of.has(block) { @erase(block) }
+    if @contents[block] is :garbled | :holding(_) and not @block_of.has(block) { @erase(block) }
   }
 }
 
@@ -215,8 +238,12 @@ fn Device.has_rested(self, block: Int) -> Bool { @rests_until[block] <= @now }
 
 // Unlike README.md's lookups, this gives an age of 0 to data that was written in this very tick, so
 // plans also meet data that looks like a free block.
-fn Device.age_of(self, block: Int) -> Ticks {
-  if @contents[block] is :holding(piece) { @now - @written_at[piece] } else { 0 }
+fn Device.age_of(self, block: Int) -> Ticks? {
+  match @contents[block] {
+    :holding(piece) => @now - @written_at[piece]
+    :erased | :garbled => 0
+    :bad => none
+  }
 }
 
 fn Device.has_all_data(self) -> Bool {
@@ -248,5 +275,8 @@ fn Device.erase(edit self, block: Int) {
 fn Device.set_contents(edit self, block: Int, contents: Contents) {
   @contents[block] = contents
   @free_blocks.retain(free => free != block)
-  if contents is :erased { @free_blocks.push(block) }
+  if contents is :erased {
+    @free_blocks.push(block)
+    @ever_free.add(block)
+  }
 }

@@ -63,6 +63,7 @@ fn Workload.most_wear(self, planning: Planning, policy: Policy) -> u32 {
   piece_count = @file_count * @file_size + @cold_count
   var device =
     Device(List.filled(piece_count + @free_count, u32(0)), List<Ticks>.filled(piece_count, 0))
+  device.erases_free_targets = true  // This is the costlier way to make a plain swap.
   for now in 0..1_000 * piece_count {
     device.now = now
     device.rewrite(now / @turn % @file_count * @file_size + now % @file_size)

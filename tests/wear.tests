@@ -1,115 +1,43 @@
 // Runs the planner for a long time on a device that has free and bad blocks, and isn't new. The
 // demo's tests cover a new one that's full.
-import coldswap { PastSwap, Policy, Swap, Ticks }
+import coldswap { Policy, Ticks }
 import random
+import ./device { Device, Writes }
 
 const block_count = 64
 const bad_blocks = [20, 40]
 const writes_per_block = 1_600
 const ticks_between_plans = 50
+const usual_hot_count = 8
 
 // The wear that the device's blocks start from.
 const prior_wear = 20_000
 
-// Where a write goes: back on the block that held the data, to the block that has been free the
-// longest, or to the least worn free block.
-type Writes = in_place | longest_free | least_worn_free
-
-type Device {
+// The pieces were written one to a tick, and any good blocks after theirs are free.
+fn device_with(
+  piece_count: Size,
   writes: Writes,
-  erase_counts: List<u32>,
-  bad_blocks: List<Int>,
-  // The piece of data on each block, or none if it's free or bad.
-  pieces: List<Int?> = [],
-  // Only this many pieces are ever rewritten, and they're the first.
-  hot_count: Int = 8,
-  // When each piece was last written.
-  written_at: List<Ticks> = [],
-  free_blocks: List<Int> = [],
-  // The blocks that were free once, and have since been given data.
-  once_free: Set<Int> = Set(),
-  now: Ticks = 0,
-}
-
-// Puts data on each good block but the last few, one to a tick.
-fn Device.fill(edit self, free_count: Int) {
-  @pieces = List.filled(@erase_counts.size, none)
-  for block in 0..@erase_counts.size {
-    if @bad_blocks.has(block) { continue }
-    if block >= @erase_counts.size - free_count {
-      @free_blocks.push(block)
-    } else {
-      @pieces[block] = @written_at.size
-      @written_at.push(@now)
-      @now += 1
-    }
-  }
+  take erase_counts: List<u32>,
+  bad: [Int],
+) -> Device {
+  written_at: List<Ticks> = List.filled_by(piece_count, piece => piece)
+  Device { ..Device(erase_counts, written_at, now: piece_count, bad_blocks: bad), writes }
 }
 
 // If writes go to free blocks, this leaves six. Otherwise it leaves none, since no plan could wear
 // a free block that the device never writes to.
 fn filled_device(writes: Writes, take erase_counts: List<u32>) -> Device {
-  var device = Device { writes, erase_counts, bad_blocks: bad_blocks.list() }
-  device.fill(if writes is :in_place { 0 } else { 6 })
-  device
+  free_count = if writes is :in_place { 0 } else { 6 }
+  device_with(block_count - bad_blocks.size - free_count, writes, erase_counts, bad_blocks)
 }
 
-fn Device.age_of(self, block: Int) -> Ticks? {
-  if @bad_blocks.has(block) { return none }
-  piece = @pieces[block] else return 0
-  @now - @written_at[piece]
-}
-
-// Only the block that the data leaves is erased, since a free one has been already.
-fn Device.move_to_free_block(edit self, from: Int, to: Int) {
-  @pieces.swap(from, to)
-  @erase_counts[from] += 1
-  @free_blocks.retain(block => block != to)
-  @free_blocks.push(from)
-  @once_free.add(to)
-}
-
-fn Device.rewrite(edit self, piece: Int) {
-  block = @pieces.find_where(held => held == piece) else panic("every piece is on some block")
-  match @writes {
-    :in_place => @erase_counts[block] += 1
-    :longest_free => @move_to_free_block(block, @free_blocks[0])
-    :least_worn_free => {
-      least_worn = @free_blocks.min_by(free => @erase_counts[free]) else panic("a block is free")
-      @move_to_free_block(block, least_worn)
-    }
-  }
-
-  @written_at[piece] = @now
-}
-
-fn Device.exchange(edit self, swap: Swap) {
-  if @free_blocks.has(swap.to) { return @move_to_free_block(swap.from, swap.to) }
-  @pieces.swap(swap.from, swap.to)
-  @erase_counts[swap.from] += 1
-  @erase_counts[swap.to] += 1
-}
-
-// Rewrites a piece of hot data in each tick, and checks that every swap is safe to make.
-fn Device.run(edit self, policy: Policy) {
-  var rng = random.new(1), history = List<PastSwap>()
-  var rests_until = List.filled(@erase_counts.size, 0)
+// Rewrites one of the first `hot_count` pieces in each tick, and makes plain plans.
+fn Device.run(edit self, policy: Policy, hot_count: Int = usual_hot_count) {
+  var rng = random.new(1)
   for _ in 0..writes_per_block * @erase_counts.size {
     @now += 1
-    @rewrite(rng.below(@hot_count))
-    if @now % ticks_between_plans != 0 { continue }
-
-    history.retain(past => past.is_cooling_down(@now, policy.cooldown))
-    plan = coldswap.plan(@erase_counts, block => @age_of(block), history, @now, policy)
-    for swap in plan.swaps {
-      expect @pieces[swap.from] is not none and not @bad_blocks.has(swap.to)
-      expect rests_until[swap.from] <= @now and rests_until[swap.to] <= @now
-
-      @exchange(swap)
-      history.push(PastSwap { swap, at: @now })
-      rests_until[swap.from] = @now + policy.cooldown
-      rests_until[swap.to] = @now + policy.cooldown
-    }
+    @rewrite(rng.below(hot_count))
+    if @now % ticks_between_plans == 0 { _ = @swap_plainly(policy) }
   }
 }
 
@@ -117,19 +45,24 @@ fn Device.run(edit self, policy: Policy) {
 fn Device.wear_spread(self, left_out: [Int] = []) -> Int {
   wear = List
     .filled_by(@erase_counts.size, block => block)
-    .filter(block => not @bad_blocks.has(block) and not left_out.has(block))
+    .filter(block => @contents[block] is not :bad and not left_out.has(block))
     .map(block => Int(@erase_counts[block]))
     .sorted()
   wear[wear.size - 1] - wear[0]
 }
 
 // The same, after a run on a copy of the device.
-fn Device.spread_after(self, policy: Policy, left_out: [Int]) -> Int {
+fn Device.spread_after(
+  self,
+  policy: Policy,
+  left_out: [Int],
+  hot_count: Int = usual_hot_count,
+) -> Int {
   var device = copy self
-  device.run(policy)
+  device.run(policy, hot_count)
 
   // A device that writes in place doesn't wear a block for as long as that's free.
-  unused = if @writes is :in_place { device.free_blocks + device.once_free.keys() } else { [] }
+  unused = if @writes is :in_place { device.ever_free.keys() } else { [] }
   device.wear_spread(left_out + unused)
 }
 
@@ -231,8 +164,9 @@ test "data that's much older than the other cold data seldom keeps that parked" 
 }
 
 // Up to a quarter of the blocks are far less worn than the rest, up to a quarter are far more worn,
-// and up to a quarter are free. Returns the device, and the blocks that are far from the rest.
-fn draw_device(edit rng: random.Rng, size: Size) -> (Device, List<Int>) {
+// and up to a quarter are free. Returns the device, how many of its pieces are hot, and the blocks
+// that are far from the rest.
+fn draw_device(edit rng: random.Rng, size: Size) -> (Device, Int, List<Int>) {
   var blocks = List.filled_by(size, block => block)
   rng.shuffle(edit blocks)
   less_worn = blocks.first_items(rng.below(size / 4 + 1))
@@ -246,20 +180,20 @@ fn draw_device(edit rng: random.Rng, size: Size) -> (Device, List<Int>) {
   })
 
   writes = Writes.all[rng.below(Writes.all.size)]
-  var device = Device { writes, erase_counts, bad_blocks: [], hot_count: 1 + rng.below(size / 2) }
-  device.fill(1 + rng.below(size / 4))
-  (device, less_worn + more_worn)
+  hot_count = 1 + rng.below(size / 2)
+  free_count = 1 + rng.below(size / 4)
+  (device_with(size - free_count, writes, erase_counts, []), hot_count, less_worn + more_worn)
 }
 
 test "blocks that are free or far from the rest don't stop the others being leveled" {
   var rng = random.new(each(0..40))
   size = each(6, 16, 48)
-  (device, odd_ones) = draw_device(edit rng, size)
+  (device, hot_count, odd_ones) = draw_device(edit rng, size)
   policy = Policy {
     cooldown: rng.below(4 * size),
     budget: 1 + rng.below(2),
     min_wear_gap: u32(1 + 49 * rng.below(2)),
   }
 
-  expect device.spread_after(policy, odd_ones) <= 300
+  expect device.spread_after(policy, odd_ones, hot_count) <= 300
 }
