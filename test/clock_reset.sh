@@ -2,20 +2,13 @@
 # Checks that each of README.md's examples gives an age of 1 to data that's dated now or later, as
 # it may be after the clock is reset.
 set -eu
+. test/readme_helpers.sh
 mkdir -p tmp
 trap 'rm -f tmp/reset.stet tmp/reset.out tmp/reset.expected' EXIT
 
-# Takes which example to print. Inside its own folder, the package has no scope in its name.
-example() {
-  awk -v wanted="$1" '
-    /^```/ { inside = $0 == "```stet" && ++seen == wanted; next }
-    inside { sub("^import flash/", "import "); print }
-  ' README.md
-}
-
 # Takes which example to run, and a line to run before it plans.
 run_after() {
-  example "$1" | awk -v line="  $2" '/^  policy = / { print line } 1' > tmp/reset.stet
+  example_with "$1" "$2" > tmp/reset.stet
   stet run tmp/reset.stet
 }
 
@@ -40,7 +33,7 @@ blocks_with_data() {
 }
 
 # Each block's data is dated alone, and then all of it together.
-for n in $(seq "$(grep -c '^```stet$' README.md)"); do
+for n in $(example_numbers); do
   blocks=$(blocks_with_data "$n")
   test -n "$blocks"
   for dated in $blocks "$(echo $blocks | tr ' ' ,)"; do

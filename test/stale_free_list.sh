@@ -2,20 +2,13 @@
 # Checks that each of README.md's examples in steps refuses a stale list of free blocks, and runs no
 # step. Left as it is, each has to end with a record that agrees with its list.
 set -eu
+. test/readme_helpers.sh
 mkdir -p tmp
 trap 'rm -f tmp/stale.stet tmp/stale.out tmp/stale.err' EXIT
 
-# Takes which example to print. Inside its own folder, the package has no scope in its name.
-example() {
-  awk -v wanted="$1" '
-    /^```/ { inside = $0 == "```stet" && ++seen == wanted; next }
-    inside { sub("^import flash/", "import "); print }
-  ' README.md
-}
-
 # Takes which example to run, a block that it lists as free, and when that block was written.
 expect_refused() {
-  example "$1" | awk -v write="  written_at[$2] = $3" '/^  policy = / { print write } 1' > tmp/stale.stet
+  example_with "$1" "written_at[$2] = $3" > tmp/stale.stet
   if stet run tmp/stale.stet > tmp/stale.out 2> tmp/stale.err; then
     echo "example $1 wasn't refused, though block $2 was written at tick $3:"
     cat tmp/stale.out
@@ -33,7 +26,7 @@ expect_record_kept() {
   stet run tmp/stale.stet > tmp/stale.out
 }
 
-for n in $(seq "$(grep -c '^```stet$' README.md)"); do
+for n in $(example_numbers); do
   example "$n" | grep -q plan_in_steps || continue
   expect_record_kept "$n"
   listed=$(example "$n" | grep 'var free_blocks' | grep -o '[0-9][0-9]*')
