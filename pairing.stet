@@ -7,7 +7,7 @@ pub type Ticks = Int where it >= 0
 // newer data on `to` goes to `from`.
 pub data Swap { from: Int, to: Int }
 
-// What a swap has to meet to be worth its two erases.
+// What a swap has to meet to be worth the erases that it costs.
 pub data Limits { max_source_wear: u32, min_wear_gap: u32, min_age: Ticks }
 
 type Candidate { block: Size, erase_count: u32, age: Ticks }
@@ -28,11 +28,11 @@ pub fn pair_up(erase_counts: [u32], ages: [Ticks?], limits: Limits) -> List<Swap
   prove describes(sources, erase_counts, ages)
   prove describes(targets, erase_counts, ages)
 
-  var swaps = List<Swap>(), is_paired = List.filled(ages.size, false), next_target = 0
+  var swaps = List<Swap>(), is_target = List.filled(ages.size, false), next_target = 0
   for at, source in sources {
-    invariant is_paired.size == ages.size and 0 <= next_target <= targets.size
+    invariant is_target.size == ages.size and 0 <= next_target <= targets.size
     invariant every block in 0..ages.size {
-      is_paired[block] == any swap in swaps { swap.to == block }
+      is_target[block] == any swap in swaps { swap.to == block }
     }
 
     // No source is used twice, and each one so far is at least as cold as those that are left.
@@ -42,15 +42,15 @@ pub fn pair_up(erase_counts: [u32], ages: [Ticks?], limits: Limits) -> List<Swap
       }
     }
 
-    // The targets ahead are free, and those behind are taken or too cold for any source that's
-    // left.
-    invariant every k in next_target..targets.size { not is_paired[targets[k].block] }
+    // No swap has taken the targets ahead. Those behind are taken, or too cold for any source
+    // that's left.
+    invariant every k in next_target..targets.size { not is_target[targets[k].block] }
     invariant every k in 0..next_target {
-      is_paired[targets[k].block]
+      is_target[targets[k].block]
         or every later in at..sources.size { 2 * targets[k].age > sources[later].age }
     }
 
-    // A source was only passed over if no free block could take its data.
+    // A source was only passed over if no unpaired block could take its data.
     invariant every k in 0..at {
       every to in 0..ages.size {
         if is_useful(erase_counts, ages, limits, sources[k].block, to) {
@@ -60,13 +60,13 @@ pub fn pair_up(erase_counts: [u32], ages: [Ticks?], limits: Limits) -> List<Swap
     }
 
     if source.age == 0 or source.age < limits.min_age { break }
-    if is_paired[source.block] or source.erase_count > limits.max_source_wear { continue }
+    if is_target[source.block] or source.erase_count > limits.max_source_wear { continue }
 
     // Later sources are no colder, so a target whose data is too old for this one is too old for
     // all of them. That also passes over each block that has been a source.
     while next_target < targets.size and targets[next_target].age > source.age / 2 {
       invariant every k in 0..next_target {
-        is_paired[targets[k].block] or 2 * targets[k].age > source.age
+        is_target[targets[k].block] or 2 * targets[k].age > source.age
       }
 
       next_target += 1
@@ -78,7 +78,7 @@ pub fn pair_up(erase_counts: [u32], ages: [Ticks?], limits: Limits) -> List<Swap
     swap = Swap { from: source.block, to: target.block }
     proof most_urgent_goes_next(erase_counts, ages, limits, swaps, swap)
     swaps.push(swap)
-    is_paired[target.block] = true
+    is_target[target.block] = true
     next_target += 1
   }
 

@@ -69,7 +69,7 @@ pub spec fn steps_of(swap: SteppedSwap) -> [Step] {
   }
 }
 
-// flash_model.stet proves that these steps are safe too.
+// batch_model.stet proves that these steps are safe.
 pub spec fn batch_of(swaps: [SteppedSwap]) -> [Step] {
   round_of(displaced_moves_of(swaps)) + round_of(cold_moves_of(swaps))
 }

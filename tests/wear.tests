@@ -131,22 +131,22 @@ test "far more worn and far less worn blocks together don't stop the others bein
   expect device.wear_spread(left_out: [30, 31, 32, 33]) <= 300
 }
 
-fn device_with_batch(writes: Writes, batch: [Int], batch_wear: u32) -> Device {
+fn device_with_group(writes: Writes, group: [Int], group_wear: u32) -> Device {
   var erase_counts = used_wear()
-  for block in batch { erase_counts[block] = batch_wear }
+  for block in group { erase_counts[block] = group_wear }
   filled_device(writes, erase_counts)
 }
 
-test "a batch of far more worn blocks doesn't stop the others being leveled" {
+test "a group of far more worn blocks doesn't stop the others being leveled" {
   first = each(8, 21)  // The oldest cold data starts on block 8.
-  batch = List.filled_by(each(7, 9, 16), at => first + at)
-  device = device_with_batch(each(Writes.all), batch, 2 * prior_wear)
-  expect device.spread_after(each(policies), batch) <= 300
+  group = List.filled_by(each(7, 9, 16), at => first + at)
+  device = device_with_group(each(Writes.all), group, 2 * prior_wear)
+  expect device.spread_after(each(policies), group) <= 300
 }
 
-test "a batch of far less worn blocks doesn't stop the others being leveled" {
-  batch = List.filled_by(9, at => 21 + at)
-  expect device_with_batch(:longest_free, batch, 0).spread_after(each(policies), batch) <= 300
+test "a group of far less worn blocks doesn't stop the others being leveled" {
+  group = List.filled_by(9, at => 21 + at)
+  expect device_with_group(:longest_free, group, 0).spread_after(each(policies), group) <= 300
 }
 
 // If the coldest data could keep moving, it would take the whole budget.
