@@ -5,7 +5,9 @@ set -eu
 mkdir -p tmp
 trap 'rm -f tmp/example.stet tmp/example.out' EXIT
 
-for n in $(example_numbers); do
+numbers=$(example_numbers)
+test -n "$numbers"
+for n in $numbers; do
   example "$n" > tmp/example.stet
   stet run tmp/example.stet > tmp/example.out
   fenced text "$n" | diff - tmp/example.out
