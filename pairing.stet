@@ -85,40 +85,6 @@ pub fn pair_up(erase_counts: [u32], ages: [Ticks?], limits: Limits) -> List<Swap
   swaps
 }
 
-// Returns the erase count halfway between the least and the most worn blocks that have an age,
-// rounded down. If no block has one, there's nothing to compare it with, and it's 0.
-pub fn wear_midpoint(erase_counts: [u32], ages: [Ticks?]) -> u32 {
-  require ages.size == erase_counts.size
-  claim every least in 0..ages.size {
-    every most in 0..ages.size {
-      if spans_wear(erase_counts, ages, least, most) {
-        result == (erase_counts[least] + erase_counts[most]) / 2
-      }
-    }
-  }
-
-  var least_wear = u32.max_value(), most_wear = u32(0)
-  for block, age in ages {
-    invariant every other in 0..block {
-      if age_at(ages, other) >= 0 { least_wear <= erase_counts[other] <= most_wear }
-    }
-
-    invariant least_wear == u32.max_value() or any other in 0..block {
-      age_at(ages, other) >= 0 and erase_counts[other] == least_wear
-    }
-
-    invariant most_wear == 0 or any other in 0..block {
-      age_at(ages, other) >= 0 and erase_counts[other] == most_wear
-    }
-
-    if age is none { continue }
-    least_wear = min(least_wear, erase_counts[block])
-    most_wear = max(most_wear, erase_counts[block])
-  }
-
-  if least_wear > most_wear { 0 } else { u32((Int(least_wear) + most_wear) / 2) }
-}
-
 fn list_candidates(erase_counts: [u32], ages: [Ticks?]) -> List<Candidate> {
   require ages.size == erase_counts.size
   claim describes(result, erase_counts, ages)
@@ -262,15 +228,6 @@ spec fn wins_target_tie(erase_counts: [u32], ages: [Ticks?], chosen: Int, other:
 
 spec fn is_in_block_order(candidates: [Candidate]) -> Bool {
   candidates.sorted((a, b) => a.block < b.block)
-}
-
-// Whether these are the least and the most worn of the blocks that have an age.
-spec fn spans_wear(erase_counts: [u32], ages: [Ticks?], least: Int, most: Int) -> Bool {
-  age_at(ages, least) >= 0 and age_at(ages, most) >= 0 and every block in 0..ages.size {
-    if age_at(ages, block) >= 0 {
-      erase_counts[least] <= erase_counts[block] <= erase_counts[most]
-    }
-  }
 }
 
 // A block's age, or -1 if it has none.

@@ -65,12 +65,6 @@ test "data only leaves a block that's within the limit on wear" {
     == [swap_of(1, 2)]
 }
 
-test "the midpoint of wear is that of the blocks that have an age" {
-  expect wear_midpoint([0, 10, 21, 11, 999], [none, 5, 5, 5, none]) == 15
-  expect wear_midpoint([u32.max_value(), u32.max_value()], [5, 5]) == u32.max_value()
-  expect wear_midpoint([7], [none]) == 0
-}
-
 // A slow model, which looks at every two blocks to choose each swap.
 fn plain_pair_up(erase_counts: [u32], ages: [Ticks?], limits: Limits) -> List<Swap> {
   var swaps = List<Swap>(), unpaired = List.filled_by(ages.size, block => block)

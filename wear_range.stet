@@ -4,16 +4,26 @@
 // range, so the coldest data would hop between them and use up the budget. Blocks that are far less
 // worn would put them all in the upper half, so no cold data would move at all.
 //
-// But a block only stops counting once it's settled, which means that it holds the data that suits
-// it. Until then, its pull on the range is what gets it that data ahead of the rest.
+// But a block is only left out once it holds the data that suits it. Until then, its pull on the
+// range is what gets it that data ahead of the rest.
 
 import ./pairing { Limits, Ticks, age_at, is_useful }
 
-// Returns the midpoint of the range of wear, which runs over the blocks that have an age, apart
-// from the settled ones.
+// Returns the erase count halfway along the range of wear, rounded down. The range runs over the
+// blocks that have an age, apart from those that are left out. If no block has one, there's nothing
+// to compare the result with, and it's 0.
 pub fn midpoint(erase_counts: [u32], ages: [Ticks?]) -> u32 {
   require ages.size == erase_counts.size
-  claim result == pairing.wear_midpoint(erase_counts, without_settled(erase_counts, ages))
+  spec counted = ages_in_range(erase_counts, ages)
+  claim every least in 0..ages.size {
+    every most in 0..ages.size {
+      if spans_wear(erase_counts, counted, least, most) {
+        result == (erase_counts[least] + erase_counts[most]) / 2
+      }
+    }
+  }
+
+  claim if every block in 0..ages.size { age_at(counted, block) < 0 } { result == 0 }
 
   // However the range is measured, the least worn block is in its lower half.
   claim every block in 0..ages.size {
@@ -43,41 +53,60 @@ pub fn midpoint(erase_counts: [u32], ages: [Ticks?]) -> u32 {
     }
   }
 
-  pairing.wear_midpoint(erase_counts, without_settled(erase_counts, ages))
+  var least_wear = u32.max_value(), most_wear = u32(0)
+  for block, age in ages_in_range(erase_counts, ages) {
+    invariant every other in 0..block {
+      if age_at(counted, other) >= 0 { least_wear <= erase_counts[other] <= most_wear }
+    }
+
+    invariant least_wear == u32.max_value() or any other in 0..block {
+      age_at(counted, other) >= 0 and erase_counts[other] == least_wear
+    }
+
+    invariant most_wear == 0 or any other in 0..block {
+      age_at(counted, other) >= 0 and erase_counts[other] == most_wear
+    }
+
+    if age is none { continue }
+    least_wear = min(least_wear, erase_counts[block])
+    most_wear = max(most_wear, erase_counts[block])
+  }
+
+  if least_wear > most_wear { 0 } else { u32((Int(least_wear) + most_wear) / 2) }
 }
 
-// Takes away the age of each block that already holds the data that suits it.
-fn without_settled(erase_counts: [u32], ages: [Ticks?]) -> List<Ticks?> {
+// Returns the ages, with none for each block that's left out of the range.
+fn ages_in_range(erase_counts: [u32], ages: [Ticks?]) -> List<Ticks?> {
   require ages.size == erase_counts.size
-  spec median = median_wear(erase_counts, ages)
   claim result.size == ages.size
   claim every block, age in result {
     age
-      == if median is some(wear) and is_settled(erase_counts, ages, wear, block) {
-        none
-      } else {
-        ages[block]
-      }
+      == if median_wear(erase_counts, ages) is some(median)
+          and is_left_out(erase_counts, ages, median, block) {
+            none
+          } else {
+            ages[block]
+          }
   }
 
   // A block only widens the range above the median if a median block's data could displace its own.
   // Otherwise it would pull on the range, and no swap from the median could end that.
-  claim if median is some(wear) {
+  claim if median_wear(erase_counts, ages) is some(median) {
     every block, age in result {
-      if age is not none and erase_counts[block] > wear {
-        can_take_data_from(erase_counts, ages, wear, block)
+      if age is not none and erase_counts[block] > median {
+        can_take_data_from(erase_counts, ages, median, block)
       }
     }
   }
 
-  usual_wear = median_wear(erase_counts, ages) else return ages.list()
+  median = median_wear(erase_counts, ages) else return ages.list()
 
-  oldest_at_median = oldest_between(erase_counts, ages, usual_wear, usual_wear)
-  oldest_up_to_median = oldest_between(erase_counts, ages, 0, usual_wear)
+  oldest_at_median = oldest_between(erase_counts, ages, median, median)
+  oldest_up_to_median = oldest_between(erase_counts, ages, 0, median)
   List.filled_by(ages.size, block => {
     age = try ages[block]
-    if erase_counts[block] > usual_wear and age > oldest_at_median / 2 { return none }
-    if erase_counts[block] < usual_wear and age <= oldest_up_to_median / 2 { return none }
+    if erase_counts[block] > median and age > oldest_at_median / 2 { return none }
+    if erase_counts[block] < median and age <= oldest_up_to_median / 2 { return none }
     some(age)
   })
 }
@@ -104,8 +133,8 @@ fn oldest_between(erase_counts: [u32], ages: [Ticks?], least: u32, most: u32) ->
 }
 
 // Returns the median erase count of the blocks whose age is above 0, or the lower of the middle
-// two. If free blocks counted, one could be the median, and every more worn block would look
-// settled.
+// two. If free blocks counted, one could be the median, and every more worn block would be
+// left out.
 fn median_wear(erase_counts: [u32], ages: [Ticks?]) -> u32? {
   require ages.size == erase_counts.size
   spec by_wear = wear_in_use(erase_counts, ages, ages.size).sorted()
@@ -130,10 +159,10 @@ fn median_wear(erase_counts: [u32], ages: [Ticks?]) -> u32? {
 
 // The claims are written in terms of these definitions, which are never compiled.
 
-// A block that's more worn than the median is settled if its data is over half as old as that on
+// A block that's more worn than the median is left out if its data is over half as old as that on
 // each median block. One that's less worn is if its data is at most half as old as that on some
 // block that's no more worn than the median.
-spec fn is_settled(erase_counts: [u32], ages: [Ticks?], median: Int, block: Int) -> Bool {
+spec fn is_left_out(erase_counts: [u32], ages: [Ticks?], median: Int, block: Int) -> Bool {
   0 <= block < erase_counts.size
     and erase_counts[block] != median
     and if erase_counts[block] > median {
@@ -148,6 +177,15 @@ spec fn is_settled(erase_counts: [u32], ages: [Ticks?], median: Int, block: Int)
           and 2 * age_at(ages, block) <= age_at(ages, other)
       }
     }
+}
+
+// Whether these are the least and the most worn of the blocks that have an age.
+spec fn spans_wear(erase_counts: [u32], ages: [Ticks?], least: Int, most: Int) -> Bool {
+  age_at(ages, least) >= 0 and age_at(ages, most) >= 0 and every block in 0..ages.size {
+    if age_at(ages, block) >= 0 {
+      erase_counts[least] <= erase_counts[block] <= erase_counts[most]
+    }
+  }
 }
 
 // Whether some block with this wear could usefully swap its data onto the target, were it not for

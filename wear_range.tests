@@ -1,3 +1,13 @@
+test "the midpoint of wear is that of the blocks that have an age" {
+  expect midpoint([0, 10, 21, 11, 999], [none, 5, 2, 5, none]) == 15
+  expect midpoint([u32.max_value(), u32.max_value()], [5, 5]) == u32.max_value()
+  expect midpoint([7], [none]) == 0
+}
+
+test "a block that's left out of the range doesn't move the midpoint" {
+  expect midpoint([0, 10, 21, 11, 999], [none, 5, 5, 5, none]) == 10
+}
+
 // The median wear is 1010, with or without one more block. The data on those three blocks is from
 // 100 to 500 ticks old.
 const other_counts: List<u32> = [1000, 1010, 1010, 1010, 1030]
@@ -5,7 +15,7 @@ const other_ages: List<Ticks?> = [900, 500, 100, 300, 2]
 
 // Whether a sixth block counts toward the range of wear. The other five always do.
 fn counts(erase_count: u32, age: Ticks) -> Bool {
-  kept = without_settled(other_counts + [erase_count], other_ages + [some(age)])
+  kept = ages_in_range(other_counts + [erase_count], other_ages + [some(age)])
   expect kept[..5] == other_ages
   kept[5] == age
 }
@@ -17,12 +27,12 @@ test "a more worn block counts until its data is over half as old as that on eac
 
 test "a more worn block's age is compared exactly with an odd, tiny or huge age at the median" {
   (at_median, half) = each((1, 0), (2, 1), (3, 1), (Int.max_value(), Int.max_value() / 2))
-  expect without_settled([5, 5, 9], [at_median, 1, half])[2] == half
-  expect without_settled([5, 5, 9], [at_median, 1, half + 1])[2] is none
+  expect ages_in_range([5, 5, 9], [at_median, 1, half])[2] == half
+  expect ages_in_range([5, 5, 9], [at_median, 1, half + 1])[2] is none
 }
 
 test "a free block that's more worn than the median always counts" {
-  expect without_settled([5, 5, 9], [each(some(0), 1), 1, 0])[2] == 0
+  expect ages_in_range([5, 5, 9], [each(some(0), 1), 1, 0])[2] == 0
 }
 
 test "a less worn block counts until its data is at most half as old as the oldest up to the median" {
@@ -30,28 +40,28 @@ test "a less worn block counts until its data is at most half as old as the olde
   expect not counts(each(0, 1009), each(0, 450))
 }
 
-test "the oldest data is never settled on a less worn block, and can settle the others there" {
-  kept = without_settled(
+test "the oldest data is never left out on a less worn block, and can leave out the others there" {
+  kept = ages_in_range(
     other_counts + [each(u32(0), 1009)],
     other_ages + [each(some(1800), Int.max_value())],
   )
   expect kept[0] is none and kept[5] is not none
 }
 
-test "older data on a more worn block doesn't settle a less worn one" {
-  expect without_settled([0, 5, 9], [51, 100, 9_000]) == [51, 100, none]
+test "older data on a more worn block doesn't leave out a less worn one" {
+  expect ages_in_range([0, 5, 9], [51, 100, 9_000]) == [51, 100, none]
 }
 
 test "a median block always counts" {
-  expect without_settled([5, 5, 5], [0, 1, Int.max_value()]) == [0, 1, Int.max_value()]
+  expect ages_in_range([5, 5, 5], [0, 1, Int.max_value()]) == [0, 1, Int.max_value()]
 }
 
-test "any number of blocks can be settled at each end" {
+test "any number of blocks can be left out at each end" {
   size = each(1, 2, 20)
   erase_counts = List.filled(size, u32(0)) + [1000] + List.filled(size, u32.max_value())
   ages = List<Ticks?>.filled(size, 1) + List<Ticks?>.filled(size + 1, 9)
-  settled = List<Ticks?>.filled(size, none)
-  expect without_settled(erase_counts, ages) == settled + [some(9)] + settled
+  left_out = List<Ticks?>.filled(size, none)
+  expect ages_in_range(erase_counts, ages) == left_out + [some(9)] + left_out
 }
 
 test "the median is the lower of the middle two, and leaves out free and unavailable blocks" {
@@ -59,8 +69,8 @@ test "the median is the lower of the middle two, and leaves out free and unavail
   expect median_wear([40, 10, 30, 20], [1, each(some(0), none), 1, 1]) == 30
 }
 
-test "no block is settled if none holds data" {
-  expect without_settled([0, 5, 9000], [0, 0, 0]) == [0, 0, 0]
-  expect without_settled([7], [none]) == [none]
-  expect without_settled([], []) == []
+test "no block is left out if none holds data" {
+  expect ages_in_range([0, 5, 9000], [0, 0, 0]) == [0, 0, 0]
+  expect ages_in_range([7], [none]) == [none]
+  expect ages_in_range([], []) == []
 }

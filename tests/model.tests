@@ -50,12 +50,12 @@ fn Request.cooling_since(self, block: Int) -> Ticks? {
 
 fn Request.midpoint(self, movable: [Int]) -> Int {
   if movable.is_empty() { return 0 }
-  counted = movable.filter(block => not @is_settled(movable, block))
+  counted = movable.filter(block => not @is_left_out(movable, block))
   by_wear = counted.sorted_by(block => @wear(block))
   (@wear(by_wear[0]) + @wear(by_wear[by_wear.size - 1])) / 2
 }
 
-fn Request.is_settled(self, movable: [Int], block: Int) -> Bool {
+fn Request.is_left_out(self, movable: [Int], block: Int) -> Bool {
   in_use = movable.filter(other => @age(other) > 0)
   median = in_use
       .map(other => @wear(other))
@@ -175,14 +175,14 @@ test "a plan agrees with the model on a device of 150 blocks" {
   expect_model_plan(draw_request(edit rng, 150, each(5, 1_000)))
 }
 
-test "the drawn requests often have a settled block at each end" {
+test "the drawn requests often leave out a block at each end of the range" {
   var rng = random.new(1)
   is_worn = each(false, true)
   requests = List.filled_by(200, _ => draw_request(edit rng, 20, 4))
   expect requests.count(request => {
     movable = request.movable_blocks()
     movable.any(block => {
-      request.is_settled(movable, block)
+      request.is_left_out(movable, block)
         and if is_worn { request.wear(block) > 15 } else { request.wear(block) < 12 }
     })
   }) >= 10
