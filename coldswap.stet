@@ -1,8 +1,11 @@
 // Plans static wear-leveling swaps, which move cold data onto a flash device's most worn blocks.
 //
-// A block is named by its position in the list of erase counts.
+// A block is named by its position in the list of erase counts. This file has what callers use,
+// and its parts do the work.
 
 pub module
+
+part cooldowns, lookup, planning
 
 must be proved
 
@@ -282,282 +285,4 @@ pub fn plan_in_steps<E>(
   ages = look_up_ages(age_of, cooling_since)
   is_usable = find_usable(free_blocks, ages)
   plan_steps_from_ages(erase_counts, ages, cooling_since, is_usable, policy)
-}
-
-fn plan_steps_from_ages(
-  erase_counts: [u32],
-  ages: [Ticks?],
-  cooling_since: [Ticks?],
-  is_usable: [Bool],
-  policy: Policy,
-) -> SteppedPlan {
-  require ages.size == erase_counts.size, cooling_since.size == erase_counts.size
-  require is_usable.size == erase_counts.size
-  proved require every block in 0..ages.size {
-    if is_usable[block] { ages[block] == 0 and cooling_since[block] is none }
-  }
-
-  spec can_move = movable_ages(ages, cooling_since)
-  spec pairs = pairing.pair_up(erase_counts, can_move, limits_for(erase_counts, can_move, policy))
-  spec all_swaps = spares.assign(pairs, erase_counts, is_usable)
-  claim are_disjoint(result.swaps)
-  claim result.swaps == all_swaps.first_items(policy.budget)
-  claim every block, reason in result.skip_reasons {
-    (reason == :over_budget) == (involves(all_swaps, block) and not involves(result.swaps, block))
-  }
-
-  claim result.swaps.size <= pairs.size
-    and every i, swap in result.swaps { swap.from == pairs[i].from and swap.to == pairs[i].to }
-
-  claim if result.swaps.size < min(pairs.size, policy.budget) {
-    every block in 0..is_usable.size {
-      if is_usable[block] { involves(result.swaps, block) }
-    }
-  }
-
-  spec plain =
-    plan_from_ages(erase_counts, ages, cooling_since, Policy { ..policy, budget: Int.max_value() })
-  claim every block, reason in result.skip_reasons {
-    if reason is not none and reason != :over_budget {
-      reason == (plain.skip_reasons[block] else SkipReason.no_free_block)
-    }
-  }
-
-  claim spares.each_takes_its_block(result.swaps, erase_counts, is_usable)
-  claim every swap in result.swaps {
-    pairing.age_at(ages, swap.from) > 0 and pairing.age_at(ages, swap.to) >= 0
-  }
-
-  unlimited = Policy { ..policy, budget: Int.max_value() }
-  wanted = plan_from_ages(erase_counts, ages, cooling_since, unlimited)
-  swaps = spares.assign(wanted.swaps, erase_counts, is_usable)
-  fit_to_budget(swaps, wanted.skip_reasons, policy.budget)
-}
-
-// A lookup may cost a read from the device, so only blocks that could move are asked about.
-fn look_up_ages<E>(
-  age_of: readonly fn(Int) -> Ticks? fails E,
-  cooling_since: [Ticks?],
-) -> List<Ticks?> fails E {
-  claim if succeeds { result.size == cooling_since.size }
-  claim if succeeds {
-    every block, age in result { cooling_since[block] is none or age is none }
-  }
-
-  List.filled_by(cooling_since.size, block => {
-    if cooling_since[block] is none { age_of(block) } else { none }
-  })
-}
-
-// Says whether each block is listed as free and has an age, which one that's cooling down doesn't.
-fn find_usable(free_blocks: [Int], ages: [Ticks?]) -> List<Bool> {
-  claim succeeds
-    == every block in free_blocks { 0 <= block < ages.size and pairing.age_at(ages, block) <= 0 }
-
-  claim if succeeds { result.size == ages.size }
-  claim if succeeds {
-    every block in 0..ages.size {
-      result[block] == (free_blocks.has(block) and ages[block] == 0)
-    }
-  }
-
-  var is_usable = List.filled(ages.size, false)
-  for block in free_blocks {
-    known_age = ages.get(block) else fail UnknownFreeBlock { block }
-    age = known_age else continue
-    if age > 0 { fail FreeBlockHoldsData { block } }
-    is_usable[block] = true
-  }
-
-  is_usable
-}
-
-// Takes all of the swaps that have a free block, and `plan`'s reasons on an unlimited budget.
-fn fit_to_budget(
-  take swaps: List<SteppedSwap>,
-  plain_reasons: [SkipReason?],
-  budget: Budget,
-) -> SteppedPlan {
-  proved require are_disjoint(swaps) and are_on_device(swaps, plain_reasons.size)
-  claim result.swaps == (old swaps).first_items(budget)
-  claim are_disjoint(result.swaps)
-  claim result.skip_reasons.size == plain_reasons.size
-  claim every block, reason in result.skip_reasons {
-    if involves(result.swaps, block) {
-      reason is none
-    } else if involves(old swaps, block) {
-      reason == :over_budget
-    } else {
-      reason == (plain_reasons[block] else SkipReason.no_free_block)
-    }
-  }
-
-  var skip_reasons = plain_reasons.map(reason => some(reason else SkipReason.no_free_block))
-  for rank, swap in swaps {
-    invariant every block in 0..plain_reasons.size {
-      every k in 0..rank {
-        if swaps[k].has_block(block) { skip_reasons[block] == reason_for_rank(k, budget) }
-      }
-    }
-
-    invariant every block in 0..plain_reasons.size {
-      involves(swaps[..rank], block)
-        or skip_reasons[block] == (plain_reasons[block] else SkipReason.no_free_block)
-    }
-
-    reason = reason_for_rank(rank, budget)
-    skip_reasons[swap.from] = reason
-    skip_reasons[swap.to] = reason
-    if swap.spare is some(spare) { skip_reasons[spare] = reason }
-  }
-
-  swaps.truncate(budget)
-  SteppedPlan { swaps, skip_reasons }
-}
-
-fn plan_from_ages(
-  erase_counts: [u32],
-  ages: [Ticks?],
-  cooling_since: [Ticks?],
-  policy: Policy,
-) -> Plan {
-  require ages.size == erase_counts.size, cooling_since.size == erase_counts.size
-  spec can_move = movable_ages(ages, cooling_since)
-  spec wear_limits = limits_for(erase_counts, can_move, policy)
-  spec all_swaps = pairing.pair_up(erase_counts, can_move, wear_limits)
-  claim result.swaps == all_swaps.first_items(policy.budget)
-  claim every block, reason in result.skip_reasons {
-    (reason == :over_budget) == (moves(all_swaps, block) and not moves(result.swaps, block))
-  }
-
-  claim result.skip_reasons.size == ages.size
-  claim every block, reason in result.skip_reasons {
-    (reason == :unavailable) == (cooling_since[block] is none and ages[block] is none)
-  }
-
-  claim every block, reason in result.skip_reasons {
-    (reason != :already_worn or erase_counts[block] > wear_limits.max_source_wear)
-      and (reason != :no_partner or erase_counts[block] <= wear_limits.max_source_wear)
-  }
-
-  movable = movable_ages(ages, cooling_since)
-  limits = limits_for(erase_counts, movable, policy)
-  var skip_reasons = List.filled_by(ages.size, block => {
-    is_worn = erase_counts[block] > limits.max_source_wear
-    some(reason_if_unpaired(cooling_since[block], ages[block], is_worn))
-  })
-
-  var swaps = pairing.pair_up(erase_counts, movable, limits)
-  spec unpaired_reasons = skip_reasons
-  for rank, swap in swaps {
-    invariant every k in 0..rank {
-      reason_for_rank(k, policy.budget) == skip_reasons[swaps[k].from]
-        and reason_for_rank(k, policy.budget) == skip_reasons[swaps[k].to]
-    }
-
-    invariant every block in 0..ages.size {
-      moves(swaps[..rank], block) or skip_reasons[block] == unpaired_reasons[block]
-    }
-
-    reason = reason_for_rank(rank, policy.budget)
-    skip_reasons[swap.from] = reason
-    skip_reasons[swap.to] = reason
-  }
-
-  swaps.truncate(policy.budget)
-  Plan { swaps, skip_reasons }
-}
-
-// Returns the time of each block's latest swap, or none if the block isn't cooling down.
-fn find_cooling(
-  block_count: Size,
-  history: [PastSwap],
-  now: Ticks,
-  cooldown: Ticks,
-) -> List<Ticks?> {
-  claim succeeds == names_only_known_blocks(history, block_count)
-  claim if succeeds { result.size == block_count }
-  claim if succeeds { is_cooling_exact(result, history, now, cooldown) }
-
-  var cooling_since = List<Ticks?>.filled(block_count, none)
-  for past in history {
-    // A swap with no spare names its target twice, which changes nothing.
-    for block in [past.swap.from, past.swap.to, past.spare else past.swap.to] {
-      edit since = cooling_since.get(block) else fail UnknownBlock { block }
-      if past.is_cooling_down(now, cooldown) { since = max(past.at, since else past.at) }
-    }
-  }
-
-  cooling_since
-}
-
-// Takes away the age of each block that's cooling down, which keeps it out of the pairing.
-fn movable_ages(ages: [Ticks?], cooling_since: [Ticks?]) -> List<Ticks?> {
-  require cooling_since.size == ages.size
-
-  List.filled_by(ages.size, block => if cooling_since[block] is none { ages[block] } else { none })
-}
-
-// Cold data only leaves a block in the lower half of the range of wear. Otherwise the very coldest
-// data would hop from one worn block to the next, and use up the budget while the rest stays
-// parked.
-fn limits_for(erase_counts: [u32], movable: [Ticks?], policy: Policy) -> Limits {
-  require movable.size == erase_counts.size
-
-  Limits {
-    max_source_wear: wear_range.midpoint(erase_counts, movable),
-    min_wear_gap: policy.min_wear_gap,
-    min_age: policy.min_age,
-  }
-}
-
-fn reason_if_unpaired(cooling_since: Ticks?, age: Ticks?, is_worn: Bool) -> SkipReason {
-  if cooling_since is some(at) { return :cooling_down(at) }
-  if age is none { :unavailable } else if is_worn { :already_worn } else { :no_partner }
-}
-
-fn reason_for_rank(rank: Int, budget: Budget) -> SkipReason? {
-  if rank < budget { none } else { :over_budget }
-}
-
-// The claims are written in terms of these definitions, which are never compiled.
-
-pub spec fn names_only_known_blocks(history: [PastSwap], block_count: Int) -> Bool {
-  every past in history {
-    0 <= past.swap.from < block_count
-      and 0 <= past.swap.to < block_count
-      and if past.spare is some(spare) { 0 <= spare < block_count }
-  }
-}
-
-spec fn PastSwap.moved(self, block: Int) -> Bool {
-  @swap.from == block or @swap.to == block or @spare == block
-}
-
-// Whether a whole cooldown has passed since each of the block's swaps.
-pub spec fn has_rested(history: [PastSwap], block: Int, now: Int, cooldown: Int) -> Bool {
-  every past in history {
-    if past.moved(block) { past.at + cooldown <= now }
-  }
-}
-
-spec fn is_latest_swap(history: [PastSwap], block: Int, at: Int) -> Bool {
-  (any past in history { past.moved(block) and past.at == at }) and every past in history {
-    if past.moved(block) { past.at <= at }
-  }
-}
-
-spec fn is_cooling_exact(
-  cooling_since: [Ticks?],
-  history: [PastSwap],
-  now: Int,
-  cooldown: Int,
-) -> Bool {
-  every block, since in cooling_since {
-    if since is some(at) {
-      now < at + cooldown and is_latest_swap(history, block, at)
-    } else {
-      has_rested(history, block, now, cooldown)
-    }
-  }
 }
