@@ -2,7 +2,8 @@
 
 part of coldswap
 
-// A lookup may cost a read from the device, so only blocks that could move are asked about.
+// A lookup may cost a read from the device, so only blocks that could move are asked about. One
+// that's cooling down gets no age, which keeps it out of the pairing and the range of wear.
 fn look_up_ages<E>(
   age_of: readonly fn(Int) -> Ticks? fails E,
   cooling_since: [Ticks?],

@@ -10,15 +10,23 @@ fn plan_from_ages(
   policy: Policy,
 ) -> Plan {
   require ages.size == erase_counts.size, cooling_since.size == erase_counts.size
-  spec can_move = movable_ages(ages, cooling_since)
-  spec wear_limits = limits_for(erase_counts, can_move, policy)
-  spec all_swaps = pairing.pair_up(erase_counts, can_move, wear_limits)
+  spec wear_limits = limits_for(erase_counts, ages, policy)
+  spec all_swaps = pairing.pair_up(erase_counts, ages, wear_limits)
   claim result.swaps == all_swaps.first_items(policy.budget)
   claim every block, reason in result.skip_reasons {
     (reason == :over_budget) == (moves(all_swaps, block) and not moves(result.swaps, block))
   }
 
   claim result.skip_reasons.size == ages.size
+  claim every block, reason in result.skip_reasons {
+    if moves(result.swaps, block) {
+      reason is none
+    } else if not moves(all_swaps, block) {
+      is_worn = erase_counts[block] > wear_limits.max_source_wear
+      reason == reason_if_unpaired(cooling_since[block], ages[block], is_worn)
+    }
+  }
+
   claim every block, reason in result.skip_reasons {
     (reason == :unavailable) == (cooling_since[block] is none and ages[block] is none)
   }
@@ -28,14 +36,13 @@ fn plan_from_ages(
       and (reason != :no_partner or erase_counts[block] <= wear_limits.max_source_wear)
   }
 
-  movable = movable_ages(ages, cooling_since)
-  limits = limits_for(erase_counts, movable, policy)
+  limits = limits_for(erase_counts, ages, policy)
   var skip_reasons = List.filled_by(ages.size, block => {
     is_worn = erase_counts[block] > limits.max_source_wear
     some(reason_if_unpaired(cooling_since[block], ages[block], is_worn))
   })
 
-  var swaps = pairing.pair_up(erase_counts, movable, limits)
+  var swaps = pairing.pair_up(erase_counts, ages, limits)
   spec unpaired_reasons = skip_reasons
   for rank, swap in swaps {
     invariant every k in 0..rank {
@@ -70,8 +77,7 @@ fn plan_steps_from_ages(
     if is_usable[block] { ages[block] == 0 and cooling_since[block] is none }
   }
 
-  spec can_move = movable_ages(ages, cooling_since)
-  spec pairs = pairing.pair_up(erase_counts, can_move, limits_for(erase_counts, can_move, policy))
+  spec pairs = pairing.pair_up(erase_counts, ages, limits_for(erase_counts, ages, policy))
   spec all_swaps = spares.assign(pairs, erase_counts, is_usable)
   claim are_disjoint(result.swaps)
   claim result.swaps == all_swaps.first_items(policy.budget)
@@ -150,21 +156,14 @@ fn fit_to_budget(
   SteppedPlan { swaps, skip_reasons }
 }
 
-// Takes away the age of each block that's cooling down, which keeps it out of the pairing.
-fn movable_ages(ages: [Ticks?], cooling_since: [Ticks?]) -> List<Ticks?> {
-  require cooling_since.size == ages.size
-
-  List.filled_by(ages.size, block => if cooling_since[block] is none { ages[block] } else { none })
-}
-
 // Cold data only leaves a block in the lower half of the range of wear. Otherwise the very coldest
 // data would hop from one worn block to the next, and use up the budget while the rest stays
 // parked.
-fn limits_for(erase_counts: [u32], movable: [Ticks?], policy: Policy) -> Limits {
-  require movable.size == erase_counts.size
+fn limits_for(erase_counts: [u32], ages: [Ticks?], policy: Policy) -> Limits {
+  require ages.size == erase_counts.size
 
   Limits {
-    max_source_wear: wear_range.midpoint(erase_counts, movable),
+    max_source_wear: wear_range.midpoint(erase_counts, ages),
     min_wear_gap: policy.min_wear_gap,
     min_age: policy.min_age,
   }
