@@ -43,23 +43,7 @@ fn plan_from_ages(
   })
 
   var swaps = pairing.pair_up(erase_counts, ages, limits)
-  spec unpaired_reasons = skip_reasons
-  for rank, swap in swaps {
-    invariant every k in 0..rank {
-      reason_for_rank(k, policy.budget) == skip_reasons[swaps[k].from]
-        and reason_for_rank(k, policy.budget) == skip_reasons[swaps[k].to]
-    }
-
-    invariant every block in 0..ages.size {
-      moves(swaps[..rank], block) or skip_reasons[block] == unpaired_reasons[block]
-    }
-
-    reason = reason_for_rank(rank, policy.budget)
-    skip_reasons[swap.from] = reason
-    skip_reasons[swap.to] = reason
-  }
-
-  swaps.truncate(policy.budget)
+  fit_to_budget(edit swaps, edit skip_reasons, policy.budget, without_spare)
   Plan { swaps, skip_reasons }
 }
 
@@ -81,6 +65,11 @@ fn plan_steps_from_ages(
   spec all_swaps = spares.assign(pairs, erase_counts, is_usable)
   claim are_disjoint(result.swaps)
   claim result.swaps == all_swaps.first_items(policy.budget)
+  claim result.skip_reasons.size == ages.size
+  claim every block, reason in result.skip_reasons {
+    (reason is none) == involves(result.swaps, block)
+  }
+
   claim every block, reason in result.skip_reasons {
     (reason == :over_budget) == (involves(all_swaps, block) and not involves(result.swaps, block))
   }
@@ -109,51 +98,64 @@ fn plan_steps_from_ages(
 
   unlimited = Policy { ..policy, budget: Int.max_value() }
   wanted = plan_from_ages(erase_counts, ages, cooling_since, unlimited)
-  swaps = spares.assign(wanted.swaps, erase_counts, is_usable)
-  fit_to_budget(swaps, wanted.skip_reasons, policy.budget)
+  var swaps = spares.assign(wanted.swaps, erase_counts, is_usable)
+
+  // A block that the plain plan swaps keeps this reason if its swap got no free block.
+  var skip_reasons = wanted.skip_reasons.map(reason => some(reason else SkipReason.no_free_block))
+  fit_to_budget(edit swaps, edit skip_reasons, policy.budget, swap => swap)
+  SteppedPlan { swaps, skip_reasons }
 }
 
-// Takes all of the swaps that have a free block, and `plan`'s reasons on an unlimited budget.
-fn fit_to_budget(
-  take swaps: List<SteppedSwap>,
-  plain_reasons: [SkipReason?],
+// Cuts either kind of swaps to the budget. The blocks of those that are kept lose their reasons,
+// and the blocks of the rest are over budget. `blocks_of` gives a swap's source, target and any
+// spare.
+fn fit_to_budget<S: Plain + Equal>(
+  edit swaps: List<S>,
+  edit skip_reasons: List<SkipReason?>,
   budget: Budget,
-) -> SteppedPlan {
-  proved require are_disjoint(swaps) and are_on_device(swaps, plain_reasons.size)
-  claim result.swaps == (old swaps).first_items(budget)
-  claim are_disjoint(result.swaps)
-  claim result.skip_reasons.size == plain_reasons.size
-  claim every block, reason in result.skip_reasons {
-    if involves(result.swaps, block) {
+  blocks_of: pure fn(S) -> SteppedSwap,
+) {
+  proved require are_disjoint(swaps.map(blocks_of))
+    and are_on_device(swaps.map(blocks_of), skip_reasons.size)
+  claim swaps == (old swaps).first_items(budget)
+  claim skip_reasons.size == (old skip_reasons).size
+  claim every block, reason in skip_reasons {
+    if any swap in swaps { blocks_of(swap).has_block(block) } {
       reason is none
-    } else if involves(old swaps, block) {
+    } else if any swap in old swaps { blocks_of(swap).has_block(block) } {
       reason == :over_budget
     } else {
-      reason == (plain_reasons[block] else SkipReason.no_free_block)
+      reason == (old skip_reasons)[block]
     }
   }
 
-  var skip_reasons = plain_reasons.map(reason => some(reason else SkipReason.no_free_block))
   for rank, swap in swaps {
-    invariant every block in 0..plain_reasons.size {
+    invariant skip_reasons.size == (old skip_reasons).size
+    invariant every block in 0..skip_reasons.size {
       every k in 0..rank {
-        if swaps[k].has_block(block) { skip_reasons[block] == reason_for_rank(k, budget) }
+        if blocks_of(swaps[k]).has_block(block) {
+          skip_reasons[block] == reason_for_rank(k, budget)
+        }
       }
     }
 
-    invariant every block in 0..plain_reasons.size {
-      involves(swaps[..rank], block)
-        or skip_reasons[block] == (plain_reasons[block] else SkipReason.no_free_block)
+    invariant every block in 0..skip_reasons.size {
+      skip_reasons[block] == (old skip_reasons)[block]
+        or any k in 0..rank { blocks_of(swaps[k]).has_block(block) }
     }
 
+    blocks = blocks_of(swap)
     reason = reason_for_rank(rank, budget)
-    skip_reasons[swap.from] = reason
-    skip_reasons[swap.to] = reason
-    if swap.spare is some(spare) { skip_reasons[spare] = reason }
+    skip_reasons[blocks.from] = reason
+    skip_reasons[blocks.to] = reason
+    if blocks.spare is some(spare) { skip_reasons[spare] = reason }
   }
 
   swaps.truncate(budget)
-  SteppedPlan { swaps, skip_reasons }
+}
+
+fn without_spare(swap: Swap) -> SteppedSwap {
+  SteppedSwap { from: swap.from, to: swap.to, spare: none }
 }
 
 // Cold data only leaves a block in the lower half of the range of wear. Otherwise the very coldest
