@@ -130,7 +130,6 @@ fn fit_to_budget<S: Plain + Equal>(
   }
 
   for rank, swap in swaps {
-    invariant skip_reasons.size == (old skip_reasons).size
     invariant every block in 0..skip_reasons.size {
       every k in 0..rank {
         if blocks_of(swaps[k]).has_block(block) {
