@@ -18,10 +18,14 @@ These hold for both ways of planning, and a spare is part of its swap. README.md
     - The median wear is that of the movable blocks whose data's age is above 0, or the lower of the middle two. A block is movable unless it's cooling down or unavailable. The median blocks are the movable ones that have just that wear.
     - A more worn block is left out of the range if its data is more than half as old as that on each median block, as a free block's never is.
     - A less worn block is left out if its data is at most half as old as the oldest on the movable blocks that are no more worn than the median, as a free block's always is. That's so even if its data is cold too, since one plan can't tell whether it will be rewritten.
-    - If there's no median, no block is left out.
+    - If there's no median, no block is left out. The least age has no effect on the range.
 
 ## Other rules
 - Of two blocks with equally old data, the less worn one is moved first. Of two equally worn targets, the one with newer data is used first. Any tie that's left goes to the lower block number.
-- A past swap that's dated after `now` is cooling down until a full cooldown after that date, even if the cooldown is 0. The caller's clock may have been reset.
-- A past swap's spare that has no erase count fails a plan, as its other two blocks would.
-- A listed block that's cooling down isn't looked up, so it can't fail a plan for holding data.
+- Data that's newer than the least age can still be displaced from a target.
+- A block may move again once exactly `cooldown` ticks have passed. A past swap that's dated after `now` is cooling down until a full cooldown after that date, even if the cooldown is 0, since the caller's clock may have been reset.
+- Repeats in the history make no difference. A block in it that has no erase count, even a spare, fails a plan before the lookup is asked anything.
+- The list of free blocks can be in any order, and may repeat them. A block that isn't listed holds data, even if its age is 0. A listed block that's cooling down isn't looked up, so it can't fail a plan for holding data.
+- A plan in steps has the first swaps that `plan` would give on an unlimited budget. Each takes its target if that's listed as free. Otherwise it takes a spare, where the target's data then stays: the least worn usable block that no earlier swap took, or the higher numbered on a tie.
+- Each failure of the package's own names a block that's at fault.
+- `batch()` doesn't change its plan, can't fail, and takes time in proportion to the number of swaps. A plan with no swaps has an empty batch.
